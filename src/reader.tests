@@ -1,0 +1,106 @@
+const names: Names = Map.of_pairs([
+  ("a", Binding { position: 0, kind: :number }),
+  ("größe", Binding { position: 1, kind: :number }),
+  ("min", Binding { position: 2, kind: :text }),
+])
+
+fn parse(source: Str) -> Formula {
+  var reader = Reader(source, names)
+  parsed = reader.formula()
+  reader.expect_end()
+  parsed
+}
+
+// Returns the formula's value where a is 3, größe is -2 and min is "km", or else what's wrong.
+fn outcome(source: Str) -> Text {
+  values: List<Value> = [:number(Number.of_int(3)), :number(Number.of_int(-2)), :text("km")]
+  parsed = parse(source) catch Problem(wrong) { return wrong.message }
+  parsed.expr.evaluate(values).exact_text()
+}
+
+test "operators bind as they do in print" {
+  expect outcome("1 + 2 * a") == "7"
+  expect outcome("10 - a - 2") == "5"
+  expect outcome("12 / a * 2") == "8"
+  expect outcome("-a^2") == "-9"
+  expect outcome("größe^2") == "4"
+  expect outcome("2^a^2") == "512"
+  expect outcome("2^-1 - -1") == "1.5"
+  expect outcome("(1 + 2) * min(a, 0.5)") == "1.5"
+}
+
+test "conditions" {
+  expect outcome("1 < a <= 3") == "true" and outcome("1 < a < 3") == "false"
+  expect outcome("a = 6 / 2 and a == 3 and a >= 3 and a != 4") == "true"
+  expect outcome("a > 0 or a > 5 and a > 9") == "true"
+  expect outcome("not a > 5 and not whole(a)") == "false"
+  expect outcome("if min = \"m\" then 1 else if min = \"km\" then 1000 else 0") == "1000"
+}
+
+test "a formula keeps its source, and where it uses names" {
+  parsed = parse("  1 + a * a  # the a here is a comment")
+  expect parsed.source == "1 + a * a"
+  expect parsed.mentions.map(mention => (mention.start, mention.end)) == [(4, 5), (8, 9)]
+  expect parse("\"#1\" # first").source == "\"#1\""
+}
+
+test "a formula that's wrong is explained" {
+  expect outcome("b + 1") == "`b` isn't defined above this line"
+  expect outcome("2a") == "`*` is needed to multiply, as in `2 * a`"
+  expect outcome("a(1 + 2)").starts_with("`*` is needed")
+  expect outcome("a +") == "expected a number, a name or text in quotes, but found nothing"
+  expect outcome("(a") == "expected `)`, but found nothing"
+  expect outcome("a ÷ 2") == "expected the end of the line, but found `÷ 2`"
+  expect outcome("1.2.3") == "`1.2.3` isn't a number"
+  expect outcome("\"km") == "the text has no closing quote"
+  expect outcome("gcd(a)") == "expected gcd(x, y)"
+  expect outcome("a != 1 != 3").starts_with("`!=` can't be chained")
+}
+
+test "kinds are checked even in a branch that isn't taken" {
+  expect outcome("if a > 0 then 1 else min") == "expected a number, but found text"
+  expect outcome("a > 0 or 1") == "expected a condition, but found a number"
+  expect outcome("min < \"z\"") == "expected a number, but found text"
+}
+
+test "a long formula is read, and a very deep one is refused" {
+  expect outcome("1" + " + 1".repeat(9999)) == "10000"
+  expect parse(each("(", "-", "not ", "2^", "if ").repeat(5000)) fails TooDeep {}
+}
+
+table Token | source: Str {
+  number    | "2"
+  zero      | "0"
+  name      | "a"
+  text      | "min"
+  plus      | "+"
+  minus     | "-"
+  over      | "/"
+  power     | "^"
+  less      | "<"
+  equal     | "="
+  both      | "and"
+  opposite  | "not"
+  choose    | "if a > 0 then"
+  otherwise | "else"
+  root      | "sqrt("
+  whole     | "whole("
+  comma     | ","
+  open      | "("
+  close     | ")"
+}
+
+test "whatever is accepted has a value of its kind, or a reason to have none" (
+  tokens: List<Token>,
+) {
+  values: List<Value> = [:number(Number.of_int(3)), :number(Number.of_int(-2)), :text("km")]
+  source = tokens.map(token => token.source).join(" ")
+  var reader = Reader(source, names)
+  parsed = reader.formula() catch _ { return }
+  value = parsed.expr.evaluate(values) catch _ { return }
+  expect parsed.kind == match value {
+    :number(_) => Kind.number
+    :text(_) => Kind.text
+    :truth(_) => Kind.truth
+  }
+}
