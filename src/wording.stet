@@ -1,0 +1,139 @@
+// Text with formulas in braces, as in "Solve {a}x {b with sign} = {c}."
+import ./formula { Value, max_digits }
+import ./number { Number }
+import ./reader { Formula, Names, Reader, problem }
+
+pub data Wording { pieces: List<Piece> }
+pub type Piece = text(Text) | blank(Blank)
+pub data Blank { formula: Formula, notation: Notation = :exact, sign: Sign = :plain }
+
+pub type Notation = exact | fraction | places(Size)
+pub type Sign = plain | spelled_out | bracketed
+
+const braces = ascii_set("\{}")
+
+pub fn Wording.parse(text: Str, names: Names) -> Wording {
+  var pieces = List<Piece>(), at = 0
+  while text[at..].find_in(braces) is some(length) {
+    pieces.push(:text(text[at..at + length]))
+    rest = text[at + length..]
+    if rest.starts_with("\{\{") or rest.starts_with("}}") {
+      pieces.push(:text(rest[..1]))
+      at += length + 2
+    } else if rest.starts_with("}") {
+      fail problem("this `}` has no `\{`: write `}}` to print a brace")
+    } else {
+      var input = Reader(rest[1..], names)
+      pieces.push(:blank(parse_blank(edit input)))
+      at = text.size - input.rest().size
+    }
+  }
+
+  pieces.push(:text(text[at..]))
+  Wording { pieces }
+}
+
+fn parse_blank(edit input: Reader) -> Blank {
+  shown = input.formula()
+  if shown.kind == :truth { fail problem("a condition can't be printed") }
+  if shown.kind == :text {
+    input.expect_token("}")
+    return Blank { formula: shown }
+  }
+
+  notation = parse_notation(edit input)
+  sign = parse_sign(edit input)
+  input.expect_token("}")
+  Blank { formula: shown, notation, sign }
+}
+
+fn parse_notation(edit input: Reader) -> Notation {
+  if input.eat("as") {
+    input.expect_token("fraction")
+    return :fraction
+  }
+
+  if not input.eat("to") { return :exact }
+
+  // The places are the same in every choice, or 1.5 could stand beside 1.50.
+  if input.formula().expr is :literal(:number(count))
+      and count.to_int() is some(places)
+      and 0 <= places <= max_digits {
+    if not input.eat("place") { input.expect_token("places") }
+    return :places(places)
+  }
+
+  fail problem("expected a whole number of places, from 0 to {max_digits}")
+}
+
+fn parse_sign(edit input: Reader) -> Sign {
+  if input.eat("with") {
+    input.expect_token("sign")
+    return :spelled_out
+  }
+
+  if not input.eat("in") { return :plain }
+  input.expect_token("brackets")
+  :bracketed
+}
+
+pub fn Wording.blanks(self) -> List<Blank> {
+  @pieces.filter_map(piece => if piece is :blank(blank) { blank } else { none })
+}
+
+pub fn Wording.fill(self, values: [Value]) -> Text {
+  var filled = ""
+  for piece in @pieces {
+    match piece {
+      :text(text) => filled.add(text)
+      :blank(blank) => filled.add(blank.show(blank.formula.expr.evaluate(values)))
+    }
+  }
+
+  filled
+}
+
+// Whether filling in the blanks would print some number as other than it is.
+pub fn Wording.rounds(self, values: [Value]) -> Bool {
+  for piece in @pieces {
+    :blank(Blank { formula: shown, notation: :places(places), .. }) = piece else continue
+    number = shown.expr.number(values)
+    if number.rounded(places).compare(number) != 0 { return true }
+  }
+
+  false
+}
+
+fn Blank.show(self, value: Value) -> Text {
+  :number(number) = value else return value.exact_text()
+  text = match @notation {
+    :exact => number.exact_text()
+    :fraction => number.fraction_text()
+    :places(places) => number.decimal_text(places)
+  }
+
+  // The sign is taken from the text, since a negative number may have been rounded to zero.
+  match @sign {
+    :plain => text
+    :spelled_out => if text.strip_prefix("-") is some(digits) { "- {digits}" } else { "+ {text}" }
+    :bracketed => bracketed(text)
+  }
+}
+
+// Puts brackets around a negative number or a fraction, so that it can stand beside an operator.
+fn bracketed(take number: Text) -> Text {
+  if number.starts_with("-") or number.has('/') { "({number})" } else { number }
+}
+
+// Returns the formula as a student would write it out, with each name replaced by its value.
+pub fn substituted(worked: Formula, values: [Value]) -> Text {
+  var text = "", at = 0
+  for mention in worked.mentions {
+    text.add(worked.source[at..mention.start])
+    value = values[mention.position]
+    text.add(if value is :text(words) { "\"{words}\"" } else { bracketed(value.exact_text()) })
+    at = mention.end
+  }
+
+  text + worked.source[at..]
+}
