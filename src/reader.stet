@@ -81,6 +81,14 @@ pub fn Reader.new_name(edit self) -> Text {
   name
 }
 
+// Reads the name of a question or a mistake, which can have hyphens since no formula uses it.
+pub fn Reader.label(edit self, expected: Str) -> Text {
+  _ = @input.skip_to_token()
+  label: Text = @input.eat_chars_while(char => is_name_char(char) or char == '-')
+  if label.is_empty() { fail @unexpected(expected) }
+  label
+}
+
 pub fn Reader.formula(edit self) -> Formula {
   _ = @input.skip_to_token()
   start = @input.offset()

@@ -1,0 +1,39 @@
+// A question, as its author wrote it.
+//
+// Nothing here depends on the rest of the file: even lines are counted from the question's heading.
+// That's what keeps an edit to one question from reaching another.
+import ./pool { Pool }
+import ./reader { Formula }
+import ./wording { Wording }
+
+// How many lines below the question's heading something is.
+pub type Offset = Size
+
+pub data Question {
+  name: Text,
+  pools: List<Pool> = [],
+  definitions: List<Definition> = [],  // A run works out one value for each, in this order.
+  mistakes: List<Mistake> = [],
+  conditions: List<Condition> = [],
+  prompt: List<Passage> = [],
+  answer: Answer,
+}
+
+pub data Definition { name: Text, offset: Offset, source: Source }
+
+pub type Source =
+  | drawn(Size)     // The position of its pool.
+  | given(Formula)  // A `let`, which isn't part of the worked solution.
+  | step(Step)
+
+pub data Step { correct: Formula, slips: List<Slip> = [] }
+
+// What a student who makes a mistake works out in place of a step. One mistake can change several.
+pub data Slip { mistake: Size, offset: Offset, formula: Formula }
+
+pub data Mistake { name: Text, offset: Offset, reveals: List<Passage> = [] }
+pub data Condition { offset: Offset, formula: Formula, is_for_every_choice: Bool }
+pub data Passage { offset: Offset, wording: Wording }
+
+// `compared` is what the answer is worth, whichever way it's written.
+pub data Answer { passage: Passage, compared: List<Formula>, compared_offset: Offset }

@@ -1,0 +1,62 @@
+const sample = `
+  question area
+  draw w from 2 to 9
+  let h = w + 1
+  ask Find the area of a {w} by {h} rectangle.
+  step area = w * h  # in square units
+    mistake added = w + h
+      reveals Added the sides.
+  answer {area}
+  `
+
+// Says what's wrong with the sample once `before` is replaced by `after`.
+fn complaint(before: Str, after: Str) -> Text {
+  text = sample.replace(before, after)
+  _ = parse(text.lines()) catch wrong { return "{wrong.offset}: {wrong.message}" }
+  "nothing"
+}
+
+test "a question is read" {
+  parsed = parse(sample.lines())
+  expect parsed.name == "area"
+  expect parsed.definitions.map(each_one => each_one.name) == ["w", "h", "area"]
+  expect parsed.mistakes.map(mistake => mistake.name) == ["added"]
+  expect parsed.answer.compared.map(compared => compared.source) == ["area"]
+}
+
+test "one mistake can change several steps, and is explained once" {
+  second = "step half = area / 2\n mistake added = area + 2\n"
+  text = sample.replace("answer", "{second}answer")
+  expect parse(text.lines()).mistakes.size == 1
+  expect complaint("answer", "{second}reveals Again.\nanswer")
+    .starts_with("9: `added` is explained above")
+  expect complaint("answer", "mistake added = w\nanswer")
+    == "7: this step already has the mistake `added`"
+}
+
+test "a part that's missing is named" {
+  expect complaint("ask ", "ask\n#") == "0: `area` needs an `ask` line"
+  expect complaint("answer", "#") == "0: `area` needs an `answer` line"
+  expect complaint("mistake added = w + h\n", "#").starts_with("0: `area` needs a `mistake`")
+  expect complaint("Added the sides.", "").starts_with("5: `added` needs a `reveals` line")
+  expect complaint("question area", "question").starts_with("0: expected a name for the question")
+}
+
+test "a line that's wrong is named" {
+  expect complaint("question area", "question the area")
+    .starts_with("0: a question's name is one word")
+  expect complaint("let h", "let w") == "2: `w` is already defined"
+  expect complaint("let h", "set h").ends_with("and not `set`")
+  expect complaint("step", "let").starts_with("5: a `mistake` goes right below")
+  expect complaint("mistake", "#").starts_with("6: a `reveals` goes right below")
+  expect complaint("= w + h", "= -area").ends_with("so it can't use `area`")
+  expect complaint("= w + h", `= "big"`) == "5: expected a number, but found text"
+  expect complaint("w + 1", "(".repeat(999)) == "2: the formula is nested too deeply"
+  expect complaint("answer", "require w\nanswer") == "7: expected a condition, but found a number"
+  expect complaint(`{area}`, "12").starts_with("7: the answer needs a value in braces")
+}
+
+test "an answer with several values has to say how choices are compared" {
+  expect complaint(`{area}`, `{area}/{w}`) == "7: {several_values}"
+  expect complaint(`{area}`, `{area}/{w}` + "\ncompare area / w") == "nothing"
+}
