@@ -3,7 +3,9 @@ import ./number { Number }
 import ./question { Question }
 import ./question_parser
 
-pub fn parse_question(text: Str) -> Question { question_parser.parse(text.lines()) }
+pub fn parse_question(text: Str) -> Question {
+  question_parser.parse(text.lines()) catch wrong { panic("line {wrong.offset}: {wrong.message}") }
+}
 
 pub fn numbers(values: [Int]) -> List<Value> { values.map(value => :number(Number.of_int(value))) }
 

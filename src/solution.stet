@@ -64,7 +64,7 @@ pub fn undefined(run: Run, offset: Offset, reason: Undefined) -> Unfair {
   Unfair { run, flaw: :undefined(offset, reason) }
 }
 
-pub fn evaluate(written: Formula, offset: Offset, run: Run, values: [Value]) -> Value fails Unfair {
+fn evaluate(written: Formula, offset: Offset, run: Run, values: [Value]) -> Value fails Unfair {
   written.expr.evaluate(values) catch reason { fail undefined(run, offset, reason) }
 }
 

@@ -1,0 +1,153 @@
+// One version of one question. A Variant can only be made from a draw that's fair.
+import random
+import ./formula { Value, same_value }
+import ./looks { look }
+import ./number { Number }
+import ./question { Answer, Passage, Question }
+import ./solution { Run, Unfair, is_worked, meets_conditions, undefined, work }
+
+pub data Choice {
+  run: Run,
+  values: List<Value>,  // What the run got for each of the question's definitions.
+  worth: List<Value>,
+  text: Text,
+  look: Text,
+  reveals: List<Text>,
+}
+
+pub spec fn equal_in_value(a: Choice, b: Choice) -> Bool {
+  a.worth.size == b.worth.size and every i in 0..a.worth.size { same_value(a.worth[i], b.worth[i]) }
+}
+
+pub type Variant { pub readonly prompt: List<Text>, pub readonly choices: List<Choice> }
+  // Exactly one choice is correct, and no two come from the same mistake.
+  claim @choices.count(choice => choice.run == :correct) == 1
+  claim every choice in @choices { @choices.count(other => other.run == choice.run) == 1 }
+  // No two choices are equal in value, or look the same.
+  claim every a in @choices {
+    every b in @choices {
+      if a.run != b.run { not equal_in_value(a, b) and a.look != b.look }
+    }
+  }
+
+pub Variant is Equal
+
+// Whether the choice is the answer that its run reaches from the drawn values.
+pub spec fn is_honest(choice: Choice, asked: Question, drawn: [Value]) -> Bool {
+  is_worked(asked, drawn, choice.run, choice.values)
+    and meets_conditions(asked, choice.run, choice.values)
+    and asked.answer.passage.wording.fill(choice.values) returns text
+    and text == choice.text
+    and look(choice.text) == choice.look
+    and worth_of(asked.answer, choice.values) returns worth
+    and worth == choice.worth
+}
+
+// The choices are in the order of the question's mistakes, after the correct one.
+pub fn Variant.new(asked: Question, drawn: [Value]) -> Variant fails Unfair {
+  claim if succeeds {
+    every choice in result.choices { is_honest(choice, asked, drawn) }
+  }
+
+  claim if succeeds { result.choices.size == asked.mistakes.size + 1 }
+  claim if succeeds {
+    every i in 0..asked.mistakes.size { result.choices[i + 1].run == :mistaken(i) }
+  }
+
+  var choices: List<Choice> = [choose(asked, drawn, :correct)]
+  prompt = asked.prompt.map(line => fill_exactly(line, choices[0].values))
+  for mistake in 0..asked.mistakes.size {
+    wrong = choose(asked, drawn, :mistaken(mistake))
+    check_distinct(wrong, choices)
+    choices.push(wrong)
+  }
+
+  Variant { prompt, choices }
+}
+
+fn choose(asked: Question, drawn: [Value], run: Run) -> Choice {
+  claim if succeeds { result.run == run and is_honest(result, asked, drawn) }
+
+  answer = asked.answer
+  values = work(asked, drawn, run)
+  text = fill(answer.passage, run, values)
+  worth = worth_of(answer, values) catch reason {
+    fail undefined(run, answer.compared_offset, reason)
+  }
+
+  reveals: List<Text> = match run {
+    :correct => []
+    :mistaken(mistake) => asked.mistakes[mistake].reveals.map(line => fill(line, run, values))
+  }
+
+  Choice { run, values, worth, look: look(text), text, reveals }
+}
+
+fn worth_of(answer: Answer, values: [Value]) -> List<Value> {
+  answer.compared.map(part => as_compared(part.expr.evaluate(values)))
+}
+
+// A number in quotes is still a number to a student, so "1/2" equals "0.5".
+fn as_compared(take value: Value) -> Value {
+  if value is :text(text) and Number.parse(look(text)) is some(number) {
+    :number(number)
+  } else {
+    value
+  }
+}
+
+fn fill(passage: Passage, run: Run, values: [Value]) -> Text {
+  passage.wording.fill(values) catch reason { fail undefined(run, passage.offset, reason) }
+}
+
+// A student who worked from rounded numbers might reach none of the choices, or a wrong one.
+fn fill_exactly(line: Passage, values: [Value]) -> Text {
+  rounds = line.wording.rounds(values) catch reason {
+    fail undefined(:correct, line.offset, reason)
+  }
+
+  if rounds {
+    fail Unfair { run: :correct, flaw: :rounded_prompt(line.offset) }
+  }
+
+  fill(line, :correct, values)
+}
+
+fn check_distinct(choice: Choice, others: [Choice]) {
+  claim succeeds == every other in others {
+    not equal_in_value(choice, other) and choice.look != other.look
+  }
+
+  for other in others {
+    if is_worth_the_same(choice, other) {
+      fail Unfair { run: choice.run, flaw: :same_value(other.run) }
+    }
+
+    if choice.look == other.look { fail Unfair { run: choice.run, flaw: :same_look(other.run) } }
+  }
+}
+
+fn is_worth_the_same(a: Choice, b: Choice) -> Bool {
+  claim result == equal_in_value(a, b)
+
+  if a.worth.size != b.worth.size { return false }
+  for i, part in a.worth {
+    if not part.equals(b.worth[i]) { return false }
+  }
+
+  true
+}
+
+pub fn Variant.shuffle(edit self, edit rng: random.Rng) {
+  claim @prompt == old @prompt and is_permutation(@choices, old @choices)
+
+  rng.shuffle(edit @choices)
+}
+
+// Returns the position of the correct choice.
+pub fn Variant.correct(self) -> Size {
+  claim never panics
+  claim result < @choices.size and @choices[result].run == :correct
+
+  @choices.find_where(choice => choice.run == :correct) else panic("one choice is correct")
+}

@@ -1,0 +1,90 @@
+import ./helpers { equation, numbers, parse_question }
+
+fn variant(text: Str, drawn: [Int]) -> Variant { Variant(parse_question(text), numbers(drawn)) }
+fn texts(made: Variant) -> List<Text> { made.choices.map(choice => choice.text) }
+
+// A question with no draws, whose one step has these two formulas.
+fn with_one_mistake(correct: Str, mistaken: Str, answer: Str) -> Variant {
+  variant(
+    "question q\nask ?\nstep x = {correct}\nmistake m = {mistaken}\nreveals R\nanswer {answer}",
+    [],
+  )
+}
+
+const same_value_as_correct = Unfair { run: :mistaken(0), flaw: :same_value(:correct) }
+const same_look_as_correct = Unfair { run: :mistaken(0), flaw: :same_look(:correct) }
+
+test "there's a choice for the correct run and for each mistake" {
+  made = variant(equation, [3, 5, 17])
+  expect made.prompt == ["Solve 3x + 5 = 17."]
+  expect texts(made) == ["x = 4", "x = 22/3", "x = 36"]
+  expect made.choices[1].reveals == ["Moved 5 across without flipping its sign."]
+}
+
+test "a draw is unfair if a mistake makes no difference" {
+  expect variant(equation, [3, 0, 18]) fails same_value_as_correct
+}
+
+test "a draw is unfair if two mistakes give one answer" {
+  expect variant(equation, [2, 3, 5]) fails Unfair {
+    run: :mistaken(1),
+    flaw: :same_value(:mistaken(0)),
+  }
+}
+
+test "different values that are printed alike are unfair" {
+  expect with_one_mistake("1/3", "0.33", `{x to 2 places}`) fails same_look_as_correct
+  expect with_one_mistake("0.01", "-0.01", `{x to 1 place}`) fails same_look_as_correct
+  expect with_one_mistake(`"<"`, `" <"`, `{x}`) fails same_look_as_correct
+  expect texts(with_one_mistake("1/3", "0.33", `{x to 3 places}`)) == ["0.333", "0.330"]
+}
+
+test "equal values that are printed differently are unfair" {
+  expect with_one_mistake(`"1/2"`, `"0.50"`, `{x}`) fails same_value_as_correct
+  expect with_one_mistake(
+    "1",
+    "2",
+    `{x}/{2 * x}` + "\ncompare x / (2 * x)",
+  ) fails same_value_as_correct
+
+  pair = `{x} and {5 - x}` + "\ncompare "
+  expect with_one_mistake(
+    "2",
+    "3",
+    pair + "min(x, 5 - x), max(x, 5 - x)",
+  ) fails same_value_as_correct
+  expect texts(with_one_mistake("2", "3", pair + "x, 5 - x")) == ["2 and 3", "3 and 2"]
+}
+
+test "a draw is unfair if the question would show a rounded number" {
+  rounding = equation.replace(`{c}.`, `{c / 4 to 1 place}.`)
+  expect variant(rounding, [3, 5, 17]) fails Unfair { run: :correct, flaw: :rounded_prompt(4) }
+  expect variant(rounding, [3, 5, 14]).prompt == ["Solve 3x + 5 = 3.5."]
+}
+
+test "the correct choice is found wherever a shuffle puts it" (seed: u32) {
+  var made = variant(equation, [3, 5, 17]), rng = random.new(seed)
+  made.shuffle(edit rng)
+  expect made.choices[made.correct()].text == "x = 4"
+}
+
+test "a draw is accepted just when whole-number arithmetic says that it's fair" {
+  asked = parse_question(equation)
+  for a in 1..=4 {
+    for b in 0..=8 {
+      for c in 1..=16 {
+        // The three answers, each multiplied by a.
+        answers = [c - b, c + b, (c - b) * a * a]
+        is_fair = (c - b) % a == 0 and Set.of(answers).size == 3
+        is_accepted = {
+          _ = Variant(asked, numbers([a, b, c]))
+          true
+        } catch _ {
+          false
+        }
+
+        expect is_accepted == is_fair
+      }
+    }
+  }
+}
