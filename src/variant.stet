@@ -19,7 +19,11 @@ pub spec fn equal_in_value(a: Choice, b: Choice) -> Bool {
   a.worth.size == b.worth.size and every i in 0..a.worth.size { same_value(a.worth[i], b.worth[i]) }
 }
 
-pub type Variant { pub readonly prompt: List<Text>, pub readonly choices: List<Choice> }
+pub type Variant {
+  pub readonly drawn: List<Value>,
+  pub readonly prompt: List<Text>,
+  pub readonly choices: List<Choice>,
+}
   // Exactly one choice is correct, and no two come from the same mistake.
   claim @choices.count(choice => choice.run == :correct) == 1
   claim every choice in @choices { @choices.count(other => other.run == choice.run) == 1 }
@@ -34,6 +38,8 @@ pub Variant is Equal
 
 // Whether the choice is the answer that its run reaches from the drawn values.
 pub spec fn is_honest(choice: Choice, asked: Question, drawn: [Value]) -> Bool {
+  opaque
+
   is_worked(asked, drawn, choice.run, choice.values)
     and meets_conditions(asked, choice.run, choice.values)
     and asked.answer.passage.wording.fill(choice.values) returns text
@@ -43,26 +49,33 @@ pub spec fn is_honest(choice: Choice, asked: Question, drawn: [Value]) -> Bool {
     and worth == choice.worth
 }
 
+// Whether there's an honest choice for each of the question's runs, and no other choice.
+pub spec fn Variant.is_of(self, asked: Question) -> Bool {
+  @choices.size == asked.mistakes.size + 1 and every choice in @choices {
+    is_honest(choice, asked, @drawn)
+      and if choice.run is :mistaken(mistake) { mistake < asked.mistakes.size }
+  }
+}
+
 // The choices are in the order of the question's mistakes, after the correct one.
 pub fn Variant.new(asked: Question, drawn: [Value]) -> Variant fails Unfair {
-  claim if succeeds {
-    every choice in result.choices { is_honest(choice, asked, drawn) }
-  }
-
-  claim if succeeds { result.choices.size == asked.mistakes.size + 1 }
-  claim if succeeds {
-    every i in 0..asked.mistakes.size { result.choices[i + 1].run == :mistaken(i) }
-  }
+  claim if succeeds { result.is_of(asked) and result.drawn == drawn }
 
   var choices: List<Choice> = [choose(asked, drawn, :correct)]
   prompt = asked.prompt.map(line => fill_exactly(line, choices[0].values))
   for mistake in 0..asked.mistakes.size {
+    invariant choices.size == mistake + 1
+    invariant every choice in choices { is_honest(choice, asked, drawn) }
+    invariant every choice in choices {
+      if choice.run is :mistaken(made) { made < mistake }
+    }
+
     wrong = choose(asked, drawn, :mistaken(mistake))
     check_distinct(wrong, choices)
     choices.push(wrong)
   }
 
-  Variant { prompt, choices }
+  Variant { drawn, prompt, choices }
 }
 
 fn choose(asked: Question, drawn: [Value], run: Run) -> Choice {
@@ -139,7 +152,8 @@ fn is_worth_the_same(a: Choice, b: Choice) -> Bool {
 }
 
 pub fn Variant.shuffle(edit self, edit rng: random.Rng) {
-  claim @prompt == old @prompt and is_permutation(@choices, old @choices)
+  claim @drawn == old @drawn and @prompt == old @prompt
+  claim is_permutation(@choices, old @choices)
 
   rng.shuffle(edit @choices)
 }

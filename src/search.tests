@@ -1,0 +1,57 @@
+import ./helpers { equation, parse_question }
+
+type Count = Int where 1 <= it <= 8
+
+fn prompts(made: Versions) -> List<Text> { made.variants.map(version => version.prompt[0]) }
+
+// Of this question's draws, only n = 2 is unfair.
+fn squares(pool: Str) -> Question {
+  parse_question(
+    "question q\ndraw n from {pool}\nask \{n}\nstep x = n^2\nmistake doubled = 2 * n\nreveals R\nanswer \{x}"
+  )
+}
+
+test "versions differ, and more of them leave the earlier ones alone" (seed: Text, count: Count) {
+  asked = parse_question(equation)
+  all = versions(asked, seed, 8)
+  expect Set.of(prompts(all)).size == 8
+  expect versions(asked, seed, count).variants == all.variants[..count]
+}
+
+test "another seed or another name draws other numbers" {
+  asked = parse_question(equation)
+  expect prompts(versions(asked, "a", 4)) != prompts(versions(asked, "b", 4))
+  expect prompts(versions(asked, "a", 4))
+    != prompts(versions(Question { ..asked, name: "other" }, "a", 4))
+}
+
+test "too few fair draws are used in turn" {
+  made = versions(squares("2, 3, 3, 4"), "", 5)
+  shown = prompts(made)
+  expect shown[..2].sorted() == ["3", "4"] and shown[2..] == shown[..3]
+  expect made.different == 2 and made.tally.repeated == 1 and made.tally.has_tried_all
+}
+
+test "the one fair draw among many is found" {
+  rare = equation + "\nrequire a = 7 and b = 3 and c = 31"
+  expect prompts(versions(parse_question(rare), "", 1)) == ["Solve 7x + 3 = 31."]
+}
+
+test "a search with no fair draw says whether it tried them all" {
+  expect versions(squares("2"), "", 1) fails NoFairDraw {
+    tally: Tally { tried: 1, has_tried_all: true, .. },
+  }
+
+  expect versions(
+    parse_question(equation + "\nrequire a > 9"),
+    "",
+    1,
+    patience: 50,
+  ) fails NoFairDraw { tally: Tally { tried: 50, has_tried_all: false, .. } }
+}
+
+test "the correct choice is about as often in each place" {
+  var places = [0; 3]
+  for made in versions(parse_question(equation), "", 900).variants { places[made.correct()] += 1 }
+  expect places.all(count => 250 < count < 350)
+}
