@@ -1,0 +1,85 @@
+// Reads an exam file: a few settings, and then the questions, each of which is read by itself.
+import unicode
+import ./exam { Entry, Exam, VersionCount }
+import ./question_parser { split_line }
+
+pub data BadFile { line: Int, message: Text }
+
+pub fn parse(text: Str) -> Exam fails BadFile {
+  // Editors differ in these, and they mustn't change a name or the seed.
+  plain = unicode.nfc(text.trim_prefix("\u{feff}")).replace("\t", " ")
+  lines = plain.lines()
+  var headings = List<Size>()
+  for at, line in lines {
+    check_printable(line, at + 1)
+    if split_line(line) is some(("question", _)) { headings.push(at) }
+  }
+
+  var parsed = parse_settings(lines[..headings.first() else lines.size]), names = Set<Text>()
+  if headings.is_empty() {
+    fail BadFile { line: 1, message: "the file has no `question` line" }
+  }
+
+  for index, start in headings {
+    entry = parse_entry(lines[start..headings.get(index + 1) else lines.size], start + 1)
+    if not names.add(entry.question.name) {
+      fail BadFile {
+        line: entry.line,
+        message: "there's already a question called `{entry.question.name}`",
+      }
+    }
+
+    parsed.entries.push(entry)
+  }
+
+  parsed
+}
+
+// Such a character could hide, move or overwrite part of a choice.
+fn check_printable(text: Str, line: Int) {
+  for char in text.chars {
+    if char.is_unsafe_to_print() {
+      fail BadFile {
+        line,
+        message: "the control character U+{Int(char).hex(4).upper_ascii()} can't be printed",
+      }
+    }
+  }
+}
+
+fn parse_entry(lines: [Str], line: Int) -> Entry {
+  parsed = question_parser.parse(lines) catch wrong {
+    fail BadFile { line: line + wrong.offset, message: wrong.message }
+  }
+
+  Entry { line, question: parsed }
+}
+
+fn parse_settings(lines: [Str]) -> Exam {
+  var settings = Exam {}, given = Set<Text>()
+  for at, text in lines {
+    line = at + 1
+    (keyword, rest) = split_line(text) else continue
+    if not given.add(keyword) and keyword != "instructions" {
+      fail BadFile { line, message: "`{keyword}` is given twice" }
+    }
+
+    // A seed and a count aren't printed text, so a comment can follow them.
+    value = rest.cut('#').0.trim()
+    match keyword {
+      "title" => settings.title = rest
+      "instructions" => settings.instructions.push(rest)
+      "seed" => settings.seed = value
+      "versions" => settings.versions = parse_count(value)
+        else fail BadFile { line, message: "expected a number of versions, from 1 up" }
+      else => fail BadFile {
+        line,
+        message: "expected title, instructions, versions, seed or question, but found `{keyword}`",
+      }
+    }
+  }
+
+  settings
+}
+
+fn parse_count(text: Str) -> VersionCount? { VersionCount.of(try text.to_int()) }
