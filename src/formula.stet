@@ -88,6 +88,11 @@ pub fn Value.exact_text(self) -> Text {
   }
 }
 
+// Writes the value as a formula would, with text in quotes.
+pub fn Value.source_text(self) -> Text {
+  if self is :text(text) { "\"{text}\"" } else { @exact_text() }
+}
+
 pub fn Expr.evaluate(self, values: [Value]) -> Value fails Undefined {
   match self {
     :literal(value) => value

@@ -3,6 +3,7 @@ import cli
 import io
 import ./exam { Exam, VersionCount }
 import ./exam_parser
+import ./key
 import ./paper { Paper }
 
 // Makes versions of a multiple-choice exam, where each wrong choice comes from a named mistake.
@@ -13,7 +14,9 @@ data Options {
 }
 
 type Command =
-  | papers(file: cli.File)  // print the papers
+  | print(file: cli.File)   // print the papers, and then their keys
+  | papers(file: cli.File)  // print only the papers
+  | key(file: cli.File)     // print only the keys
 
 Options is cli.Cli {
   versions as "-n --versions N", seed as "--seed TEXT", command as "COMMAND"
@@ -68,10 +71,21 @@ fn print_pages(pages: [Text]) {
   }
 }
 
-fn run(options: Options) {
-  :papers(file) = options.command
+fn print_exam(file: cli.File, options: Options, with_papers: Bool, with_keys: Bool) {
   loaded = load(file, options)
-  print_pages(draw_papers(file, loaded).map(one => one.text(loaded)))
+  papers = draw_papers(file, loaded)
+  var pages = List<Text>()
+  if with_papers { pages.append(papers.map(one => one.text(loaded))) }
+  if with_keys { pages.append(papers.map(one => key.text(one, loaded))) }
+  print_pages(pages)
+}
+
+fn run(options: Options) {
+  match options.command {
+    :print(file) => print_exam(file, options, with_papers: true, with_keys: true)
+    :papers(file) => print_exam(file, options, with_papers: true, with_keys: false)
+    :key(file) => print_exam(file, options, with_papers: false, with_keys: true)
+  }
 }
 
 fn main() -> u8 {

@@ -45,6 +45,34 @@ test "the papers" with scenarios {
   })
 }
 
+const first_key = """
+  Quiz
+  Key to version 1 (code F3F806)
+
+  Answers: 1-C
+
+  1. Solve 8x + 2 = 26.
+
+     A) x = 3.5  [mistake: kept-sign]
+        Moved 2 across without flipping its sign.
+          moved = c + b = 26 + 2 = 28  (should be c - b)
+          x = moved / a = 28 / 8 = 3.5
+     B) x = 192  [mistake: multiplied]
+        Multiplied by 8, and didn't divide.
+          x = moved * a = 24 * 8 = 192  (should be moved / a)
+     C) x = 3  [correct]
+          moved = c - b = 26 - 2 = 24
+          x = moved / a = 24 / 8 = 3
+
+  """
+
+test "the key explains each choice, and `print` puts the keys after the papers" with scenarios {
+  with_exam(quiz, () => {
+    expect run_command("key in -n 1") == CommandResult { stdout: first_key }
+    expect run_command("print in").stdout == papers + "\u{c}\n" + run_command("key in").stdout
+  })
+}
+
 test "options take the place of the file's settings" with scenarios {
   with_exam(quiz, () => {
     expect run_command("papers in -n 3").stdout.starts_with(papers + "\u{c}\nQuiz\nVersion 3")

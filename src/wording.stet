@@ -131,7 +131,7 @@ pub fn substituted(worked: Formula, values: [Value]) -> Text {
   for mention in worked.mentions {
     text.add(worked.source[at..mention.start])
     value = values[mention.position]
-    text.add(if value is :text(words) { "\"{words}\"" } else { bracketed(value.exact_text()) })
+    text.add(if value is :number(_) { bracketed(value.exact_text()) } else { value.source_text() })
     at = mention.end
   }
 
