@@ -1,10 +1,12 @@
 // The command. It reads one exam file, and writes only to standard output and standard error.
 import cli
 import io
+import ./advice
 import ./exam { Exam, VersionCount }
 import ./exam_parser
 import ./key
-import ./paper { Paper }
+import ./paper
+import ./search { Versions }
 
 // Makes versions of a multiple-choice exam, where each wrong choice comes from a named mistake.
 data Options {
@@ -48,20 +50,30 @@ fn load(file: cli.File, options: Options) -> Exam {
   }
 }
 
-// Every question is drawn before anything is printed, so that no paper lacks one.
-fn draw_papers(file: cli.File, loaded: Exam) -> List<Paper> {
-  var papers = List.filled_by(loaded.versions, at => Paper { version: at + 1, questions: [] })
+// Draws every question, and reports on each that needs attention. It fails if any has no fair draw,
+// so that no paper lacks a question.
+fn draw_questions(file: cli.File, loaded: Exam) -> List<Versions> {
+  var questions = List<Versions>(), problems = List<Text>()
   for at, outcome in take loaded.draw() {
     entry = loaded.entries[at]
-    :drawn(drawn) = take outcome else fail Failure {
-      exit: :bad_exam,
-      message: at_line(file, entry.line, "`{entry.question.name}` has no fair draw"),
-    }
+    match take outcome {
+      :impossible(tally) =>
+        problems.push(at_line(file, entry.line, advice.no_fair_draw(entry, tally)))
+      :drawn(drawn) => {
+        for warning in advice.warnings(entry, drawn) {
+          io.print_error(at_line(file, entry.line, "warning: {warning}"))
+        }
 
-    for version, made in take drawn.variants { papers[version].questions.push(made) }
+        questions.push(drawn)
+      }
+    }
   }
 
-  papers
+  if not problems.is_empty() {
+    fail Failure { exit: :bad_exam, message: problems.join("\n") }
+  }
+
+  questions
 }
 
 // A form feed between pages makes a printer start each on a new sheet.
@@ -73,7 +85,7 @@ fn print_pages(pages: [Text]) {
 
 fn print_exam(file: cli.File, options: Options, with_papers: Bool, with_keys: Bool) {
   loaded = load(file, options)
-  papers = draw_papers(file, loaded)
+  papers = paper.collate(draw_questions(file, loaded), loaded.versions)
   var pages = List<Text>()
   if with_papers { pages.append(papers.map(one => one.text(loaded))) }
   if with_keys { pages.append(papers.map(one => key.text(one, loaded))) }

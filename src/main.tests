@@ -87,6 +87,27 @@ test "a bad exam prints no papers" with scenarios {
   })
 }
 
+test "a question with no fair draw stops all the papers" with scenarios {
+  stuck = "question stuck\nask ?\nstep x = 1\nmistake m = 2 / 2\nreveals R\nanswer \{x}"
+  stderr = """
+    in:17: `stuck` has no fair draw. Every one was tried:
+      1  the mistake `m` gives the same value as the correct solution
+
+    """
+  with_exam(quiz + stuck, () => {
+    expect run_command("print in") == CommandResult { exit_code: 1, stderr }
+  })
+}
+
+test "a warning doesn't stop the papers, and isn't on them" with scenarios {
+  with_exam(quiz + "require a = 7 and b = 3 and c = 31", () => {
+    result = run_command("papers in")
+    expect result.exit_code == 0 and result.stdout.count("Solve 7x + 3 = 31.") == 2
+    expect result.stderr.starts_with("in:4: warning: `equation` has only 1 different fair draw,")
+    expect not result.stdout.contains("warning")
+  })
+}
+
 test "a bad command line or a missing file exits with 2" with scenarios {
   with_exam(quiz, () => {
     expect run_command("papers x")

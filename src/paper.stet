@@ -2,10 +2,23 @@
 import codec
 import sha256
 import ./exam { Exam }
+import ./search { Versions }
 import ./variant { Choice, Variant }
 
 // One version of the exam. The paper and its key are both printed from this.
 pub data Paper { version: Int, questions: List<Variant> }
+
+// Turns the versions of each question into the questions of each version.
+pub fn collate(take questions: List<Versions>, count: Size) -> List<Paper> {
+  require questions.all(drawn => drawn.variants.size == count)
+
+  var papers = List.filled_by(count, at => Paper { version: at + 1, questions: [] })
+  for drawn in take questions {
+    for at, made in take drawn.variants { papers[at].questions.push(made) }
+  }
+
+  papers
+}
 
 // Choices are lettered A to Z, and then AA, AB and so on.
 pub fn letter(position: Size) -> Text {

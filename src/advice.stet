@@ -1,0 +1,75 @@
+// Tells a question's author why its draws were turned down, and what she may want to change.
+import unicode
+import ./deck { combinations }
+import ./exam { Entry }
+import ./search { Tally, Versions }
+import ./solution { Run, Unfair }
+
+pub fn no_fair_draw(entry: Entry, tally: Tally) -> Text {
+  name = entry.question.name
+  headline = if tally.has_tried_all {
+    "`{name}` has no fair draw. Every one was tried:"
+  } else {
+    "`{name}` had no fair draw among {tried(entry, tally)}. They were turned down because:"
+  }
+
+  "{headline}\n{reasons(entry, tally)}".trim_end()
+}
+
+pub fn warnings(entry: Entry, drawn: Versions) -> List<Text> {
+  asked = entry.question
+  var found = List<Text>()
+
+  // A question that draws nothing is meant to be the same on every paper.
+  if drawn.different < drawn.variants.size and not asked.pools.is_empty() {
+    count = drawn.different.with_noun("different fair draw", "different fair draws")
+    extent: Text = if drawn.tally.has_tried_all { "" } else { " among {tried(entry, drawn.tally)}" }
+    found.push("`{asked.name}` has only {count}{extent}, so some versions share its numbers")
+  }
+
+  found
+}
+
+fn tried(entry: Entry, tally: Tally) -> Text {
+  total = combinations(entry.question.pools)
+  spelled = if total.to_integer().to_int() is some(count) {
+    count.with_commas()
+  } else {
+    total.decimal()
+  }
+
+  "{tally.tried.with_commas()} tried of {spelled}"
+}
+
+// Counts the draws by the first flaw that was found in each, the commonest first.
+fn reasons(entry: Entry, tally: Tally) -> Text {
+  var counts = tally.unfair.map((unfair, count) => (count, reason(entry, unfair)))
+  if tally.repeated > 0 {
+    counts.push((tally.repeated, "the same question as another draw"))
+  }
+
+  counts.sort_by(((count, why)) => (-count, why[..]))
+  unicode.format_table(counts.map(((count, why)) => ["", count.with_commas(), why]), [
+    :left,
+    :right,
+  ])
+}
+
+fn reason(entry: Entry, unfair: Unfair) -> Text {
+  subject = describe(entry, unfair.run)
+  context: Text = if unfair.run == :correct { "" } else { " after {subject}" }
+  match unfair.flaw {
+    :undefined(offset, why) => "line {entry.line + offset} {why.message}{context}"
+    :unmet(offset) => "the condition on line {entry.line + offset} isn't met{context}"
+    :rounded_prompt(offset) => "line {entry.line + offset} would show a rounded number"
+    :same_value(other) => "{subject} gives the same value as {describe(entry, other)}"
+    :same_look(other) => "{subject} is printed the same as {describe(entry, other)}"
+  }
+}
+
+fn describe(entry: Entry, run: Run) -> Text {
+  match run {
+    :correct => "the correct solution"
+    :mistaken(mistake) => "the mistake `{entry.question.mistakes[mistake].name}`"
+  }
+}

@@ -1,0 +1,52 @@
+import ./helpers { equation, parse_question }
+
+fn entry(text: Str) -> Entry { Entry { line: 1, question: parse_question(text) } }
+
+// Returns what the author is told when she asks for four versions.
+fn advice(text: Str, patience: Int = 10_000) -> Text {
+  asked = entry(text)
+  drawn = search.versions(asked.question, "", 4, patience) catch failure {
+    return no_fair_draw(asked, failure.tally)
+  }
+
+  warnings(asked, drawn).join("\n")
+}
+
+const hopeless = `
+  question hopeless
+    draw n from 0 to 6
+    ask What is {n / 2 to 0 places}, {n} times over?
+    step x = 12 / n
+      mistake same = if n = 2 then 6 else 12 / n + 0.01
+        reveals R
+    require n < 5
+    answer {x to 1 place}
+  `
+
+test "a question with no fair draw has each reason counted" {
+  expect advice(hopeless) == """
+    `hopeless` has no fair draw. Every one was tried:
+      2  line 3 would show a rounded number
+      2  the condition on line 7 isn't met
+      1  line 4 divides by zero
+      1  the mistake `same` gives the same value as the correct solution
+      1  the mistake `same` is printed the same as the correct solution
+    """
+}
+
+test "a search that gave up doesn't say that there's no fair draw" {
+  expect advice(equation + "\nrequire a > 9", patience: 50)
+    .starts_with("`equation` had no fair draw among 50 tried of 7,560.")
+}
+
+test "a flaw that follows from a mistake names it" {
+  expect advice(equation + "\nrequire moved = c - b in every choice")
+    .contains("the condition on line 14 isn't met after the mistake `kept-sign`")
+}
+
+test "there's a warning if versions share numbers" {
+  expect advice(equation) == ""
+  expect advice(equation + "\nrequire a = 7 and b = 3 and c > 30")
+    == "`equation` has only 2 different fair draws, so some versions share its numbers"
+  expect advice("question q\nask ?\nstep x = 1\nmistake m = 2\nreveals R\nanswer \{x}") == ""
+}
