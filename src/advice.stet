@@ -16,6 +16,18 @@ pub fn no_fair_draw(entry: Entry, tally: Tally) -> Text {
   "{headline}\n{reasons(entry, tally)}".trim_end()
 }
 
+pub fn summary(entry: Entry, tally: Tally) -> Text {
+  choices = entry.question.mistakes.size + 1
+  fair = tally.fair().with_commas()
+  extent: Text = if tally.has_tried_all {
+    "all {tally.tried.with_commas()}"
+  } else {
+    tried(entry, tally)
+  }
+
+  "{entry.question.name}: {choices} choices; fair draws: {fair} among {extent}\n{reasons(entry, tally)}"
+}
+
 pub fn warnings(entry: Entry, drawn: Versions) -> List<Text> {
   asked = entry.question
   var found = List<Text>()

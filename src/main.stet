@@ -19,6 +19,7 @@ type Command =
   | print(file: cli.File)   // print the papers, and then their keys
   | papers(file: cli.File)  // print only the papers
   | key(file: cli.File)     // print only the keys
+  | check(file: cli.File)   // count each question's fair draws, and say what's wrong with the rest
 
 Options is cli.Cli {
   versions as "-n --versions N", seed as "--seed TEXT", command as "COMMAND"
@@ -92,11 +93,24 @@ fn print_exam(file: cli.File, options: Options, with_papers: Bool, with_keys: Bo
   print_pages(pages)
 }
 
+fn check(file: cli.File, options: Options) {
+  loaded = load(file, options)
+  var summaries = List<Text>()
+  for at, drawn in draw_questions(file, loaded) {
+    entry = loaded.entries[at]
+    tally = search.survey(entry.question, loaded.seed, max(search.survey_size, drawn.tally.tried))
+    summaries.push(advice.summary(entry, tally))
+  }
+
+  print_pages([summaries.join("\n")])
+}
+
 fn run(options: Options) {
   match options.command {
     :print(file) => print_exam(file, options, with_papers: true, with_keys: true)
     :papers(file) => print_exam(file, options, with_papers: true, with_keys: false)
     :key(file) => print_exam(file, options, with_papers: false, with_keys: true)
+    :check(file) => check(file, options)
   }
 }
 

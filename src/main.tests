@@ -80,6 +80,20 @@ test "options take the place of the file's settings" with scenarios {
   })
 }
 
+test "`check` accounts for every draw" with scenarios {
+  // In 3 draws c - b is odd. Of the rest, 2 have b = 0, where keeping its sign changes nothing.
+  small = quiz.replace("1 to 9", "2").replace("0 to 20", "0 to 1").replace("1 to 40", "4 to 6")
+  stdout = """
+    equation: 3 choices; fair draws: 1 among all 6
+      3  the condition on line 15 isn't met
+      2  the mistake `kept-sign` gives the same value as the correct solution
+
+    """
+  with_exam(small, () => {
+    expect run_command("check in -n 1") == CommandResult { stdout }
+  })
+}
+
 test "a bad exam prints no papers" with scenarios {
   with_exam(quiz + "step y = 2x", () => {
     expect run_command("papers in")

@@ -9,6 +9,8 @@ import ./variant { Variant }
 // A search gives up after this many useless draws in a row, since a deck can be all but endless.
 pub const default_patience = 200_000
 
+pub const survey_size = 10_000
+
 // What became of the draws that a search has tried.
 pub data Tally {
   tried: Int = 0,
@@ -16,6 +18,8 @@ pub data Tally {
   unfair: Map<Unfair, Int> = Map(),
   has_tried_all: Bool = false,
 }
+
+pub fn Tally.fair(self) -> Int { @tried - @repeated - @unfair.values().sum() }
 
 pub data NoFairDraw { tally: Tally }
 
@@ -86,6 +90,13 @@ pub fn versions(
   }
 
   Versions { variants, different: fair.size, tally: hunt.tally }
+}
+
+// Tries up to `size` draws, in the order that `versions` does, to see how a question behaves.
+pub fn survey(asked: Question, seed: Str, size: Int = survey_size) -> Tally {
+  var hunt = Search(asked, seed)
+  while hunt.tally.tried < size and not hunt.tally.has_tried_all { _ = hunt.try_next(asked) }
+  hunt.tally
 }
 
 fn shuffled(asked: Question, take made: Variant, seed: Str, version: Int) -> Variant {
