@@ -28,7 +28,7 @@ pub fn summary(entry: Entry, tally: Tally) -> Text {
   "{entry.question.name}: {choices} choices; fair draws: {fair} among {extent}\n{reasons(entry, tally)}"
 }
 
-pub fn warnings(entry: Entry, drawn: Versions) -> List<Text> {
+pub fn warnings(entry: Entry, drawn: Versions, survey: Tally) -> List<Text> {
   asked = entry.question
   var found = List<Text>()
 
@@ -37,6 +37,12 @@ pub fn warnings(entry: Entry, drawn: Versions) -> List<Text> {
     count = drawn.different.with_noun("different fair draw", "different fair draws")
     extent: Text = if drawn.tally.has_tried_all { "" } else { " among {tried(entry, drawn.tally)}" }
     found.push("`{asked.name}` has only {count}{extent}, so some versions share its numbers")
+  }
+
+  if survey.ambiguity is some((first, second)) {
+    found.push(
+      "`{asked.name}` can have the answer `{first}` or `{second}` with the same wording. Does its `ask` leave out a number?"
+    )
   }
 
   found

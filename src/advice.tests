@@ -9,7 +9,7 @@ fn advice(text: Str, patience: Int = 10_000) -> Text {
     return no_fair_draw(asked, failure.tally)
   }
 
-  warnings(asked, drawn).join("\n")
+  warnings(asked, drawn, search.survey(asked.question, "", 1000)).join("\n")
 }
 
 const hopeless = `
@@ -49,4 +49,25 @@ test "there's a warning if versions share numbers" {
   expect advice(equation + "\nrequire a = 7 and b = 3 and c > 30")
     == "`equation` has only 2 different fair draws, so some versions share its numbers"
   expect advice("question q\nask ?\nstep x = 1\nmistake m = 2\nreveals R\nanswer \{x}") == ""
+}
+
+test "there's a warning if the wording doesn't settle the answer" {
+  warning = advice(equation.replace(`+ {b}`, "+ b"))
+  expect warning.starts_with("`equation` can have the answer `x = ")
+  expect warning.ends_with("with the same wording. Does its `ask` leave out a number?")
+}
+
+test "one answer that's written in two ways isn't ambiguous" {
+  roots = `
+    question roots
+      draw p from 1 to 5
+      draw q from 1 to 5
+      ask Which two numbers have the sum {p + q} and the product {p * q}?
+      step first = p
+        mistake negated = -p
+          reveals R
+      answer {first} and {q}
+      compare min(first, q), max(first, q)
+    `
+  expect advice(roots) == ""
 }

@@ -6,7 +6,7 @@ import ./exam { Exam, VersionCount }
 import ./exam_parser
 import ./key
 import ./paper
-import ./search { Versions }
+import ./search { Tally, Versions }
 
 // Makes versions of a multiple-choice exam, where each wrong choice comes from a named mistake.
 data Options {
@@ -33,6 +33,12 @@ table Exit    | code: u8 {
 
 data Failure { exit: Exit, message: Text }
 
+// How many of each question's draws are looked over for trouble, when printing and when checking.
+const quick_survey = 1_000
+const full_survey = 10_000
+
+data Reviewed { drawn: Versions, survey: Tally }
+
 fn at_line(file: cli.File, line: Int, message: Str) -> Text { "{file.text()}:{line}: {message}" }
 
 fn load(file: cli.File, options: Options) -> Exam {
@@ -53,19 +59,20 @@ fn load(file: cli.File, options: Options) -> Exam {
 
 // Draws every question, and reports on each that needs attention. It fails if any has no fair draw,
 // so that no paper lacks a question.
-fn draw_questions(file: cli.File, loaded: Exam) -> List<Versions> {
-  var questions = List<Versions>(), problems = List<Text>()
+fn draw_questions(file: cli.File, loaded: Exam, survey_size: Int) -> List<Reviewed> {
+  var questions = List<Reviewed>(), problems = List<Text>()
   for at, outcome in take loaded.draw() {
     entry = loaded.entries[at]
     match take outcome {
       :impossible(tally) =>
         problems.push(at_line(file, entry.line, advice.no_fair_draw(entry, tally)))
       :drawn(drawn) => {
-        for warning in advice.warnings(entry, drawn) {
+        survey = search.survey(entry.question, loaded.seed, max(survey_size, drawn.tally.tried))
+        for warning in advice.warnings(entry, drawn, survey) {
           io.print_error(at_line(file, entry.line, "warning: {warning}"))
         }
 
-        questions.push(drawn)
+        questions.push(Reviewed { drawn, survey })
       }
     }
   }
@@ -86,7 +93,8 @@ fn print_pages(pages: [Text]) {
 
 fn print_exam(file: cli.File, options: Options, with_papers: Bool, with_keys: Bool) {
   loaded = load(file, options)
-  papers = paper.collate(draw_questions(file, loaded), loaded.versions)
+  questions = draw_questions(file, loaded, quick_survey)
+  papers = paper.collate(questions.map(reviewed => reviewed.drawn), loaded.versions)
   var pages = List<Text>()
   if with_papers { pages.append(papers.map(one => one.text(loaded))) }
   if with_keys { pages.append(papers.map(one => key.text(one, loaded))) }
@@ -96,10 +104,8 @@ fn print_exam(file: cli.File, options: Options, with_papers: Bool, with_keys: Bo
 fn check(file: cli.File, options: Options) {
   loaded = load(file, options)
   var summaries = List<Text>()
-  for at, drawn in draw_questions(file, loaded) {
-    entry = loaded.entries[at]
-    tally = search.survey(entry.question, loaded.seed, max(search.survey_size, drawn.tally.tried))
-    summaries.push(advice.summary(entry, tally))
+  for at, reviewed in draw_questions(file, loaded, full_survey) {
+    summaries.push(advice.summary(loaded.entries[at], reviewed.survey))
   }
 
   print_pages([summaries.join("\n")])

@@ -4,12 +4,10 @@ import sha256
 import ./deck { Deck }
 import ./question { Question }
 import ./solution { Unfair }
-import ./variant { Variant }
+import ./variant { Choice, Variant, is_worth_the_same }
 
 // A search gives up after this many useless draws in a row, since a deck can be all but endless.
 pub const default_patience = 200_000
-
-pub const survey_size = 10_000
 
 // What became of the draws that a search has tried.
 pub data Tally {
@@ -17,6 +15,7 @@ pub data Tally {
   repeated: Int = 0,  // Fair, but with the same wording and answer as an earlier draw.
   unfair: Map<Unfair, Int> = Map(),
   has_tried_all: Bool = false,
+  ambiguity: (Text, Text)? = none,  // The correct answers of two draws that are worded alike.
 }
 
 pub fn Tally.fair(self) -> Int { @tried - @repeated - @unfair.values().sum() }
@@ -26,7 +25,12 @@ pub data NoFairDraw { tally: Tally }
 // If there are fewer `different` draws than versions, they're used again in turn.
 pub data Versions { variants: List<Variant>, different: Size, tally: Tally }
 
-type Search { cards: Deck, tally: Tally = Tally {}, seen: Set<List<Text>> = Set() }
+type Search {
+  cards: Deck,
+  tally: Tally = Tally {},
+  seen: Set<(List<Text>, Text)> = Set(),  // The wording and the correct answer of each fair draw.
+  first_answers: Map<List<Text>, Choice> = Map(),  // By wording.
+}
 
 // A question's random numbers come from the seed and its name, and not from its place in the file.
 // Stream 0 orders its draws, and stream n orders the choices of version n.
@@ -50,9 +54,21 @@ fn Search.try_next(edit self, asked: Question) -> Variant? {
     return none
   }
 
-  if @seen.add(found.prompt + [found.choices[found.correct()].text]) { return found }
+  correct = found.choices[found.correct()]
+  @note_ambiguity(found.prompt, correct)
+  if @seen.add((found.prompt, correct.text)) { return found }
   @tally.repeated += 1
   none
+}
+
+// If the wording doesn't settle the answer, a student can't tell which choice is the correct one.
+fn Search.note_ambiguity(edit self, prompt: List<Text>, correct: Choice) {
+  if @tally.ambiguity is not none { return }
+
+  first = @first_answers.get_or_insert(prompt, correct)
+  if first.look != correct.look and not is_worth_the_same(first, correct) {
+    @tally.ambiguity = (first.text, correct.text)
+  }
 }
 
 // Version n has the nth fair draw, so asking for more versions doesn't change the earlier ones.
@@ -93,7 +109,7 @@ pub fn versions(
 }
 
 // Tries up to `size` draws, in the order that `versions` does, to see how a question behaves.
-pub fn survey(asked: Question, seed: Str, size: Int = survey_size) -> Tally {
+pub fn survey(asked: Question, seed: Str, size: Int) -> Tally {
   var hunt = Search(asked, seed)
   while hunt.tally.tried < size and not hunt.tally.has_tried_all { _ = hunt.try_next(asked) }
   hunt.tally

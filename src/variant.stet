@@ -140,7 +140,7 @@ fn check_distinct(choice: Choice, others: [Choice]) {
   }
 }
 
-fn is_worth_the_same(a: Choice, b: Choice) -> Bool {
+pub fn is_worth_the_same(a: Choice, b: Choice) -> Bool {
   claim result == equal_in_value(a, b)
 
   if a.worth.size != b.worth.size { return false }
