@@ -2,8 +2,9 @@
 import big { Nat }
 import ./number { Number }
 
-// A mistake such as a ^ b ^ c for (a ^ b) ^ c can ask for more digits than memory holds.
-pub const max_digits = 1000
+// A mistake such as a ^ b ^ c for (a ^ b) ^ c can ask for more digits than memory holds. This many
+// leaves room for the exact interest on a long loan.
+pub const max_digits = 10_000
 const too_large = Nat.from_u64(10).pow(max_digits)
 
 pub type Value = number(Number) | text(Text) | truth(Bool)
@@ -61,8 +62,8 @@ pub table Undefined | message: Str {
   negative_root     | "takes the square root of a negative number"
   inexact_root      | "takes a square root that isn't exact (sqrt(x, 2) would round it)"
   not_whole         | "takes the gcd or lcm of a number that isn't whole"
-  bad_places        | "rounds to a number of places that isn't whole, from 0 to 1000"
-  too_large         | "needs more than 1000 digits"
+  bad_places        | "rounds to a number of places that isn't whole, from 0 to 10,000"
+  too_large         | "needs more than 10,000 digits"
 }
 
 // Equality as a reader means it, which doesn't depend on fractions being in lowest terms.
@@ -182,16 +183,20 @@ fn power(base: Number, exponent: Number) -> Number {
   if not exponent.is_whole() { fail Undefined.fractional_power }
   if base.is_zero() and exponent.is_zero() { fail Undefined.zero_to_the_zero }
 
-  // Squaring one bit at a time stops as soon as the result is too large.
-  one = Number.of_int(1)
-  bits = exponent.numerator.magnitude
-  var result = one
-  for bit in reverse 0..bits.bit_length() {
-    result = result.times(result)
-    result = bounded(if bits.has_bit(bit) { result.times(base) } else { result })
+  // Whatever the exponent's size, only its parity matters to 0, 1 and -1.
+  times = exponent.numerator.magnitude
+  bits = max(base.numerator.magnitude.bit_length(), base.denominator.magnitude.bit_length()) - 1
+  count = if bits == 0 and not times.is_zero() {
+    if times.is_odd() { 1 } else { 2 }
+  } else {
+    // The result has at least `bits * count` bits, so a huge one is refused before it's worked out.
+    exact = exponent.abs().to_int() else fail Undefined.too_large
+    if exact > 0 and bits > too_large.bit_length() / exact { fail Undefined.too_large }
+    exact
   }
 
-  if exponent.is_negative() { divide(one, result) } else { result }
+  result = bounded(base.power(count))
+  if exponent.is_negative() { divide(Number.of_int(1), result) } else { result }
 }
 
 fn Function.apply(self, arguments: [Number]) -> Value {

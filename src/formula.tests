@@ -23,14 +23,24 @@ test "powers" {
   expect power(number("2"), number("-2")) == number("0.25")
   expect power(number("7"), number("0")) == number("1")
   expect power(number("-1"), number("100000000000000000000001")) == number("-1")
+  expect power(number("-1"), number("0")) == number("1")
+    and power(number("0"), number("4")).is_zero()
   expect power(number("0"), number("0")) fails :zero_to_the_zero
   expect power(number("0"), number("-1")) fails :division_by_zero
   expect power(number("4"), number("0.5")) fails :fractional_power
 }
 
-test "a number has at most 1000 digits above and below the line" {
-  expect power(number("10"), number("999")).exact_text().size == 1000
-  expect power(number(each("10", "0.1")), number(each("1000", "387420489"))) fails :too_large
+test "a number has at most 10,000 digits above and below the line" {
+  expect power(number("10"), number("9999")).exact_text().size == 10_000
+  expect power(
+    number(each("10", "0.1")),
+    number(each("10000", "387420489", "99999999999999999999")),
+  ) fails :too_large
+}
+
+test "monthly interest over thirty years is exact" {
+  growth = power(number("1607/1600"), number("360"))
+  expect growth.decimal_text(4) == "4.8142"
 }
 
 test "functions" {
@@ -50,5 +60,5 @@ test "a function says why it has no value" {
   expect call(:sqrt, ["-4", "1"]) fails :negative_root
   expect call(:gcd, ["1.5", "3"]) fails :not_whole
   expect call(:mod, ["1", "0"]) fails :division_by_zero
-  expect call(:round, ["1", each("-1", "0.5", "1001")]) fails :bad_places
+  expect call(:round, ["1", each("-1", "0.5", "10001")]) fails :bad_places
 }

@@ -37,7 +37,7 @@ test "a blank that's wrong is explained" {
   expect filled(`a}`, "1").starts_with("this `}` has no")
   expect filled(`{a > 1}`, "1") == "a condition can't be printed"
   expect filled(`{who with sign}`, "1") == "expected `}`, but found `with sign}`"
-  expect filled(`{a to a places}`, "1") == "expected a whole number of places, from 0 to 1000"
+  expect filled(`{a to a places}`, "1") == "expected a whole number of places, from 0 to 10000"
 }
 
 test "rounding is noticed only where it loses something" {
