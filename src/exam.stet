@@ -2,7 +2,7 @@
 import ./question { Question }
 import ./search { Tally, Versions }
 
-pub type VersionCount = Size where it >= 1
+pub type VersionCount = u32 where it >= 1
 
 pub data Exam {
   title: Text = "Exam",
