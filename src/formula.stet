@@ -89,9 +89,13 @@ pub fn Value.exact_text(self) -> Text {
   }
 }
 
-// Writes the value as a formula would, with text in quotes.
-pub fn Value.source_text(self) -> Text {
-  if self is :text(text) { "\"{text}\"" } else { @exact_text() }
+// Writes the value for a line of working, with text in quotes as in a formula.
+pub fn Value.working_text(self) -> Text {
+  match self {
+    :number(number) => number.brief_text()
+    :text(text) => "\"{text}\""
+    :truth(_) => @exact_text()
+  }
 }
 
 pub fn Expr.evaluate(self, values: [Value]) -> Value fails Undefined {

@@ -62,7 +62,7 @@ fn working(choice: Choice, correct: Choice, asked: Question) -> List<Text> {
 
 // Writes `x = c - b = 17 - 5 = 12`, leaving out a part that only repeats the one before it.
 fn equation(name: Str, used: Formula, values: [Value], at: Size) -> Text {
-  var parts: List<Text> = [name, used.source, substituted(used, values), values[at].source_text()]
+  var parts: List<Text> = [name, used.source, substituted(used, values), values[at].working_text()]
   parts.dedup()
   parts.join(" = ")
 }

@@ -190,3 +190,15 @@ fn Number.decimal_places(self) -> Size? {
 pub fn Number.exact_text(self) -> Text {
   if @decimal_places() is some(places) { @decimal_text(places) } else { @fraction_text() }
 }
+
+// Writes the number for a line of working. A long fraction is cut short, as in 2795.899258…, since
+// its exact form can run to thousands of digits.
+pub fn Number.brief_text(self) -> Text {
+  exact = @exact_text()
+  if exact.size <= 16 { return exact }
+
+  leading_zeros = @denominator.decimal().size - @numerator.magnitude.decimal().size
+  places = 6 + max(leading_zeros, 0)
+  cut = @rounded(places, :down)
+  if cut.compare(self) == 0 { exact } else { cut.decimal_text(places) + "…" }
+}

@@ -33,6 +33,14 @@ test "a half is rounded away from zero, and zero has no sign" {
   expect number("-1.5").rounded(0, :floor) == number("-2")
 }
 
+test "only a long fraction is cut short" {
+  expect number("-22/3").brief_text() == "-22/3"
+  expect number("10").power(20).brief_text() == "100000000000000000000"
+  expect number("0.1").power(20).brief_text() == "0.00000000000000000001"
+  expect number("1.05").power(20).brief_text() == "2.653297…"
+  expect number("-2/3").power(31).brief_text() == "-0.00000347673…"
+}
+
 test "roots" {
   expect number("9/4").exact_root() == number("1.5")
   expect number(each("2", "4/3", "-4")).exact_root() is none

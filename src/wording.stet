@@ -131,7 +131,8 @@ pub fn substituted(worked: Formula, values: [Value]) -> Text {
   for mention in worked.mentions {
     text.add(worked.source[at..mention.start])
     value = values[mention.position]
-    text.add(if value is :number(_) { bracketed(value.exact_text()) } else { value.source_text() })
+    is_operand = value is :number(_) and worked.expr is not :name(_)
+    text.add(if is_operand { bracketed(value.working_text()) } else { value.working_text() })
     at = mention.end
   }
 

@@ -50,3 +50,8 @@ test "a formula is written out with its values" {
   var input = Reader(`if who = "a" then 1 - a^2 else 0`, names)
   expect substituted(input.formula(), values("-3")) == `if "Zoë" = "a" then 1 - (-3)^2 else 0`
 }
+
+test "a name by itself needs no brackets" {
+  var input = Reader("a", names)
+  expect substituted(input.formula(), values("-3")) == "-3"
+}
