@@ -2,7 +2,12 @@
 // printed key. The model here shares nothing with the program, and works in whole numbers and
 // floats.
 import server/scenarios { run_command }
+import ./advice
+import ./exam_parser
+import ./key
 import ./main
+import ./paper
+import ./search
 
 const sample: Str = embed "../examples/algebra.exam"
 
@@ -98,11 +103,11 @@ fn expected_choices(number: Int, n: [F64]) -> List<Text> {
   }
 }
 
-fn mark(paper: Str, key: Str) {
-  expect key.lines()[1] == paper.lines()[1].replace("Version", "Key to version")
+fn mark(sheet: Str, key_sheet: Str) {
+  expect key_sheet.lines()[1] == sheet.lines()[1].replace("Version", "Key to version")
 
-  questions = read_questions(paper)
-  explained = read_questions(key)
+  questions = read_questions(sheet)
+  explained = read_questions(key_sheet)
   expect questions.size == 5 and explained.size == 5
 
   var answers = "Answers:"
@@ -117,7 +122,7 @@ fn mark(paper: Str, key: Str) {
     answers.add(" {at + 1}-{Char(u8('A' + correct))} ")
   }
 
-  expect key.lines()[3] == answers.trim_end()
+  expect key_sheet.lines()[3] == answers.trim_end()
 }
 
 fn printed(text: Str, arguments: Str) -> Text {
@@ -151,4 +156,36 @@ test "editing one question leaves the others as they were" with scenarios {
       expect (before[version][at] == after[version][at]) == (at != 1)
     }
   }
+}
+
+type Damage = byte(at: u16, u8) | drop_line(u8) | swap_lines(u8, u8) | repeat_line(u8)
+
+fn damaged(damage: Damage) -> Text {
+  var lines = sample.lines().map(line => Text(line)), bytes = copy sample.bytes
+  match damage {
+    :byte(at, byte) => {
+      bytes[Int(at) % bytes.size] = byte
+      return bytes.utf8_lossy()
+    }
+    :drop_line(at) => _ = lines.remove(Int(at) % lines.size)
+    :swap_lines(a, b) => lines.swap(Int(a) % lines.size, Int(b) % lines.size)
+    :repeat_line(at) => lines.insert(Int(at) % lines.size, lines[Int(at) % lines.size])
+  }
+
+  lines.join("\n")
+}
+
+test "a damaged exam is refused or printed, and never crashes" (damage: Damage) {
+  set_time_limit(120s)
+  parsed = exam_parser.parse(damaged(damage)) catch _ { return }
+  var questions = List<search.Versions>()
+  for entry in parsed.entries {
+    questions.push(search.versions(entry.question, parsed.seed, 1, patience: 100) catch failure {
+      expect not advice.no_fair_draw(entry, failure.tally).is_empty()
+      return
+    })
+  }
+
+  first = paper.collate(questions, 1)[0]
+  expect key.text(first, parsed).count("[correct]") == parsed.entries.size
 }

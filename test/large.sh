@@ -1,0 +1,51 @@
+#!/bin/sh
+# Runs the built program, $PROGRAM, on exams far larger than a class needs.
+set -eu
+
+# 200 questions in 300 versions.
+for n in $(seq 200); do
+  cat <<END
+question q$n
+  draw a from 2 to 30
+  draw b from 1 to 99
+  draw c from 1 to 999
+  ask Solve {a}x + {b} = {c}.
+  step moved = c - b
+    mistake kept-sign = c + b
+      reveals Kept the sign.
+  step x = moved / a
+    mistake multiplied = moved * a
+      reveals Multiplied.
+  require whole(x)
+  answer x = {x}
+END
+done > long.exam
+"$PROGRAM" print long.exam -n 300 > out
+test "$(grep -c '\[correct\]' out)" = 60000
+test "$(grep -c '\[mistake: ' out)" = 120000
+
+# One question with more choices than there are letters.
+{
+  printf 'question wide\ndraw a from 1 to 20\nask Copy {a}.\nstep x = a\n'
+  for n in $(seq 100); do printf 'mistake m%s = a + %s\nreveals Added %s.\n' "$n" "$n" "$n"; done
+  echo 'answer {x}'
+} > wide.exam
+"$PROGRAM" papers wide.exam -n 1 > out
+grep -q '^   CW) ' out
+
+# A search that can't succeed ends, even though it can't try every draw.
+cat > endless.exam <<'END'
+question endless
+  draw a from 1 to 10^30
+  ask {a}
+  step x = a + 1
+    mistake tower = 9^9^9
+      reveals Too large.
+  answer {x}
+END
+code=0
+"$PROGRAM" papers endless.exam > out 2> err || code=$?
+test "$code" = 1
+test ! -s out
+grep -q 'had no fair draw among 200,000 tried' err
+grep -q 'needs more than 10,000 digits' err
