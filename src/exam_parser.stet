@@ -6,8 +6,7 @@ import ./question_parser { split_line }
 pub data BadFile { line: Int, message: Text }
 
 pub fn parse(text: Str) -> Exam fails BadFile {
-  // Editors differ in these, and they mustn't change a name or the seed.
-  plain = unicode.nfc(text.trim_prefix("\u{feff}")).replace("\t", " ")
+  plain = normalized(text)
   lines = plain.lines()
   var headings = List<Size>()
   for at, line in lines {
@@ -33,6 +32,11 @@ pub fn parse(text: Str) -> Exam fails BadFile {
   }
 
   parsed
+}
+
+// Editors differ in these ways, and word processors slip in no-break spaces, which nobody can see.
+fn normalized(text: Str) -> Text {
+  unicode.nfc(text.trim_prefix("\u{feff}")).replace("\t", " ").replace("\u{a0}", " ")
 }
 
 // Such a character could hide, move or overwrite part of a choice.

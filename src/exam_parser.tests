@@ -14,8 +14,9 @@ test "settings come before the questions" {
   expect parsed.entries.map(entry => (entry.line, entry.question.name)) == [(7, "equation")]
 }
 
-test "a byte-order mark, tabs and CR LF make no difference" {
-  expect parse("\u{feff}" + equation.replace("\n", "\r\n").replace(" ", "\t")) == parse(equation)
+test "a byte-order mark, tabs, no-break spaces and CR LF make no difference" {
+  expect parse("\u{feff}" + equation.replace("\n", "\r\n").replace(" ", each("\t", "\u{a0}")))
+    == parse(equation)
 }
 
 test "a problem is reported with its line in the file" {
