@@ -75,7 +75,7 @@ pub spec fn same_value(a: Value, b: Value) -> Bool {
   }
 }
 
-pub fn Value.equals(self, other: Value) -> Bool {
+pub fn Value.is_same_value(self, other: Value) -> Bool {
   claim result == same_value(self, other)
 
   if self is :number(x) and other is :number(y) { x.compare(y) == 0 } else { self == other }
@@ -169,8 +169,8 @@ fn divide(left: Number, right: Number) -> Number {
 
 fn Relation.holds(self, left: Value, right: Value) -> Bool {
   match self {
-    :equal => left.equals(right)
-    :unequal => not left.equals(right)
+    :equal => left.is_same_value(right)
+    :unequal => not left.is_same_value(right)
     :at_most => order(left, right) <= 0
     :at_least => order(left, right) >= 0
     :less => order(left, right) < 0

@@ -52,7 +52,7 @@ fn working(choice: Choice, correct: Choice, asked: Question) -> List<Text> {
     if slip_on(step, choice.run) is some(slip) {
       worked = equation(definition.name, slip.formula, choice.values, at)
       lines.push("  {worked}  (should be {step.correct.source})")
-    } else if choice.run == :correct or not choice.values[at].equals(correct.values[at]) {
+    } else if choice.run == :correct or not choice.values[at].is_same_value(correct.values[at]) {
       lines.push("  " + equation(definition.name, step.correct, choice.values, at))
     }
   }

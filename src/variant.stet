@@ -145,7 +145,7 @@ pub fn is_worth_the_same(a: Choice, b: Choice) -> Bool {
 
   if a.worth.size != b.worth.size { return false }
   for i, part in a.worth {
-    if not part.equals(b.worth[i]) { return false }
+    if not part.is_same_value(b.worth[i]) { return false }
   }
 
   true
