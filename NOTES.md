@@ -20,3 +20,45 @@
 5. Editing one question never changes the numbers drawn for another.
 6. The numbers on a paper come from my ranges and meet my conditions.
 7. The same file gives the same papers and key whenever I run it.
+
+## Other rules
+
+Drawing:
+- Each combination of drawn values is equally likely, so a range can't depend on another name.
+- A search gives up after 200,000 useless draws in a row, and says that it didn't try them all.
+- Versions differ in wording or in the correct answer, as far as there are fair draws. A question
+  with no `draw` is the same in every version, apart from the order of its choices, with no warning.
+- Asking for more versions doesn't change the earlier ones.
+- Choices are shuffled for each version, and questions aren't. After Z, the letters go on with AA.
+- Editing a question's ranges, conditions or mistakes may change its own numbers.
+- Two questions can't have the same name.
+
+Choices:
+- Two choices look the same if they differ only in spacing, invisible characters, Unicode
+  compatibility forms, or common lookalikes such as - and −, I and l, or Latin and Cyrillic A.
+  Case counts as a difference.
+- Text is compared as it's written, except that text which spells a number, such as "1/2", has that
+  number's value.
+- An answer with more than one value in braces is refused unless it has a `compare` line.
+- There's a warning if two fair draws have the same wording and different correct answers. It isn't
+  an error, since "Which of these is a multiple of 7?" is a fair question. Printing looks for this
+  among the first 1,000 draws and `check` among the first 10,000, so a rare case can be missed.
+
+Mistakes:
+- A question needs at least one mistake, and each mistake needs a `reveals`, in just one place.
+- A mistake gives the same kind of value as its step, and can't use that step's own name.
+- A `reveals` is filled in with the values of the student who made the mistake.
+- For a wrong choice, the key shows only the steps that the mistake changes or upsets.
+
+Numbers:
+- A half is rounded away from zero, and a number that rounds to zero is printed without a minus.
+- `-a^2` is `-(a^2)`, `mod` has the sign of its divisor, and `0^0` has no value.
+- A result with more than 10,000 digits above or below the line has no value, so that a mistake such
+  as `9^9^9` can't exhaust memory. A formula can nest about 200 deep.
+- In the key's working, a long fraction is cut short with "…". On a paper, nothing is.
+
+The file:
+- It's UTF-8. Control characters and marks that change the direction of text are refused, since they
+  could hide or reorder part of a choice. Tabs and no-break spaces count as spaces.
+- Lines are printed as they're written, and aren't wrapped.
+- Reading stops at the first line that's wrong.
