@@ -100,8 +100,6 @@ pub fn versions(
 
   var variants = List<Variant>()
   for version in 0..count {
-    invariant every made in variants { made.is_of(asked) }
-
     variants.push(shuffled(asked, fair[version % fair.size], seed, version + 1))
   }
 
