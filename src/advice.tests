@@ -71,3 +71,17 @@ test "one answer that's written in two ways isn't ambiguous" {
     `
   expect advice(roots) == ""
 }
+
+test "a warning says so if the search gave up before it had tried every draw" {
+  narrow = equation
+    .replace("  ask", "  draw unused from 1 to 10^20\n  ask")
+    .replace("1 to 9", "7")
+    .replace("0 to 20", "3")
+    .replace("1 to 40", "31")
+  expect advice(narrow, patience: 50)
+    == "`equation` has only 1 different fair draw among 51 tried of 100000000000000000000, so some versions share its numbers"
+
+  asked = entry(narrow)
+  expect summary(asked, search.survey(asked.question, "", 10))
+    .ends_with("9  the same question as another draw\n")
+}

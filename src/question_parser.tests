@@ -46,6 +46,11 @@ test "a line that's wrong is named" {
   expect complaint("question area", "question the area")
     .starts_with("0: a question's name is one word")
   expect complaint("let h", "let w") == "2: `w` is already defined"
+  expect complaint("let h", "let or") == "2: `or` is a keyword, so it can't be a name"
+  expect complaint("let h", each("let 2h", "let")).starts_with("2: expected a name, but found")
+  expect complaint("answer", "answer \{w}\nanswer") == "8: the question already has an `answer`"
+  expect complaint("answer", "compare w\ncompare h\nanswer")
+    == "8: the question already has a `compare`"
   expect complaint("let h", "set h").ends_with("and not `set`")
   expect complaint("step", "let").starts_with("5: a `mistake` goes right below")
   expect complaint("mistake", "#").starts_with("6: a `reveals` goes right below")
