@@ -16,6 +16,11 @@ pub spec fn Number.is_ratio(self, top: Int, bottom: Int) -> Bool {
 pub spec fn Number.top(self) -> Int { @numerator.value() }
 pub spec fn Number.bottom(self) -> Int { @denominator.value() }
 
+// Whether this many decimal places are enough to write the number exactly.
+pub spec fn Number.ends_within(self, places: Size) -> Bool {
+  @top() * big.power(10, places) % @bottom() == 0
+}
+
 pub fn Number.of_int(n: Int) -> Number { Number.whole(Integer.from_int(n)) }
 
 pub fn Number.whole(take n: Integer) -> Number {
@@ -141,6 +146,13 @@ fn Number.scaled(self, places: Size, rounding: Round) -> Integer {
 // By default a half goes away from zero, as it's taught in school.
 pub fn Number.rounded(self, places: Size, rounding: Round = :half_up) -> Number {
   reduced(@scaled(places, rounding), power_of_ten(places))
+}
+
+pub fn Number.is_exact_to(self, places: Size) -> Bool {
+  claim result == @ends_within(places)
+
+  division = @numerator.mul(power_of_ten(places)).div_rem_floor(@denominator)
+  (division else panic("a denominator isn't zero")).remainder.is_zero()
 }
 
 // Returns none if the root isn't a fraction, as that of 2 isn't.

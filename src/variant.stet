@@ -36,6 +36,28 @@ pub type Variant {
 
 pub Variant is Equal
 
+// Whether the lines are the passages, with their blanks filled in from these values.
+pub spec fn are_filled(lines: [Text], passages: [Passage], values: [Value]) -> Bool {
+  lines.size == passages.size and every i in 0..lines.size {
+    passages[i].wording.fill(values) returns line and line == lines[i]
+  }
+}
+
+// Whether the prompt is the question's wording with these values in it, none of them rounded.
+pub spec fn is_posed(prompt: [Text], asked: Question, values: [Value]) -> Bool {
+  are_filled(prompt, asked.prompt, values)
+    and every line in asked.prompt { line.wording.is_exact(values) }
+}
+
+// Whether the choice reveals its own mistake, with the values of the student who made it.
+pub spec fn is_explained(choice: Choice, asked: Question) -> Bool {
+  match choice.run {
+    :correct => choice.reveals.is_empty()
+    :mistaken(mistake) => mistake < asked.mistakes.size
+      and are_filled(choice.reveals, asked.mistakes[mistake].reveals, choice.values)
+  }
+}
+
 // Whether the choice is the answer that its run reaches from the drawn values.
 pub spec fn is_honest(choice: Choice, asked: Question, drawn: [Value]) -> Bool {
   opaque
@@ -47,13 +69,16 @@ pub spec fn is_honest(choice: Choice, asked: Question, drawn: [Value]) -> Bool {
     and look(choice.text) == choice.look
     and worth_of(asked.answer, choice.values) returns worth
     and worth == choice.worth
+    and is_explained(choice, asked)
 }
 
-// Whether there's an honest choice for each of the question's runs, and no other choice.
+// Whether there's an honest choice for each of the question's runs and no other choice, and the
+// prompt shows the values of the correct run.
 pub spec fn Variant.is_of(self, asked: Question) -> Bool {
   @choices.size == asked.mistakes.size + 1 and every choice in @choices {
     is_honest(choice, asked, @drawn)
       and if choice.run is :mistaken(mistake) { mistake < asked.mistakes.size }
+      and if choice.run == :correct { is_posed(@prompt, asked, choice.values) }
   }
 }
 
@@ -62,7 +87,7 @@ pub fn Variant.new(asked: Question, drawn: [Value]) -> Variant fails Unfair {
   claim if succeeds { result.is_of(asked) and result.drawn == drawn }
 
   var choices: List<Choice> = [choose(asked, drawn, :correct)]
-  prompt = asked.prompt.map(line => fill_exactly(line, choices[0].values))
+  prompt = pose(asked, choices[0].values)
   for mistake in 0..asked.mistakes.size {
     invariant choices.size == mistake + 1
     invariant every choice in choices { is_honest(choice, asked, drawn) }
@@ -90,7 +115,7 @@ fn choose(asked: Question, drawn: [Value], run: Run) -> Choice {
 
   reveals: List<Text> = match run {
     :correct => []
-    :mistaken(mistake) => asked.mistakes[mistake].reveals.map(line => fill(line, run, values))
+    :mistaken(mistake) => fill_all(asked.mistakes[mistake].reveals, run, values)
   }
 
   Choice { run, values, worth, look: look(text), text, reveals }
@@ -111,6 +136,22 @@ fn as_compared(take value: Value) -> Value {
 
 fn fill(passage: Passage, run: Run, values: [Value]) -> Text {
   passage.wording.fill(values) catch reason { fail undefined(run, passage.offset, reason) }
+}
+
+fn fill_all(passages: [Passage], run: Run, values: [Value]) -> List<Text> {
+  claim if succeeds { are_filled(result, passages, values) }
+
+  var lines = List<Text>()
+  for passage in passages { lines.push(fill(passage, run, values)) }
+  lines
+}
+
+fn pose(asked: Question, values: [Value]) -> List<Text> {
+  claim if succeeds { is_posed(result, asked, values) }
+
+  var prompt = List<Text>()
+  for line in asked.prompt { prompt.push(fill_exactly(line, values)) }
+  prompt
 }
 
 // A student who worked from rounded numbers might reach none of the choices, or a wrong one.

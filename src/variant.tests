@@ -21,6 +21,32 @@ test "there's a choice for the correct run and for each mistake" {
   expect made.choices[1].reveals == ["Moved 5 across without flipping its sign."]
 }
 
+test "the prompt has the correct values, and each `reveals` has those of its own mistake" {
+  text = equation
+    .replace(`Moved {b}`, `Got {moved}. Moved {b}`)
+    .replace(`Multiplied by`, `Got {x}. Multiplied by`)
+  made = variant(text + "\n" + `ask Hint: {a}x = {moved}.`, [3, 5, 17])
+  expect made.prompt == ["Solve 3x + 5 = 17.", "Hint: 3x = 12."]
+  expect made.choices.map(choice => choice.reveals.join("|")) == [
+    "",
+    "Got 22. Moved 5 across without flipping its sign.",
+    "Got 36. Multiplied by 3, and didn't divide.",
+  ]
+}
+
+test "a draw is unfair if any line that's printed or compared has no value" {
+  line = each(`ask {1 / (x - 4)}`, `ask {1 / (x - 4) to 1 place}`, "compare 1 / (x - 4)")
+  expect variant("{equation}\n{line}", [3, 5, 17]) fails Unfair {
+    run: :correct,
+    flaw: :undefined(13, :division_by_zero),
+  }
+
+  expect variant(equation.replace(`by {a}`, `by {1 / (x - 36)}`), [3, 5, 17]) fails Unfair {
+    run: :mistaken(1),
+    flaw: :undefined(10, :division_by_zero),
+  }
+}
+
 test "a draw is unfair if a mistake makes no difference" {
   expect variant(equation, [3, 0, 18]) fails same_value_as_correct
 }

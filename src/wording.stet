@@ -93,12 +93,22 @@ pub fn Wording.fill(self, values: [Value]) -> Text {
   filled
 }
 
+// Whether each blank that has a fixed number of places has enough of them for its number.
+pub spec fn Wording.is_exact(self, values: [Value]) -> Bool {
+  every piece in @pieces {
+    if piece is :blank(blank) and blank.notation is :places(places) {
+      blank.formula.expr.number(values) returns number and number.ends_within(places)
+    }
+  }
+}
+
 // Whether filling in the blanks would print some number as other than it is.
 pub fn Wording.rounds(self, values: [Value]) -> Bool {
+  claim @is_exact(values) == (succeeds and not result)
+
   for piece in @pieces {
     :blank(Blank { formula: shown, notation: :places(places), .. }) = piece else continue
-    number = shown.expr.number(values)
-    if number.rounded(places).compare(number) != 0 { return true }
+    if not shown.expr.number(values).is_exact_to(places) { return true }
   }
 
   false
