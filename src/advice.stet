@@ -82,6 +82,8 @@ fn reason(entry: Entry, unfair: Unfair) -> Text {
     :rounded_prompt(offset) => "line {entry.line + offset} would show a rounded number"
     :same_value(other) => "{subject} gives the same value as {describe(entry, other)}"
     :same_look(other) => "{subject} is printed the same as {describe(entry, other)}"
+    :same_once_rounded(other) =>
+      "{subject} gives the same value as {describe(entry, other)}, once both are rounded"
   }
 }
 

@@ -34,6 +34,21 @@ test "a question with no fair draw has each reason counted" {
     """
 }
 
+test "choices that are equal only once they're rounded are reported as such" {
+  roots = `
+    question roots
+      ask ?
+      step x = 1.01
+        mistake swapped = 1.96
+          reveals R
+      answer {x to 1 place} or {3 - x to 1 place}
+      compare min(x, 3 - x), max(x, 3 - x)
+    `
+  expect advice(roots).ends_with(
+    "1  the mistake `swapped` gives the same value as the correct solution, once both are rounded"
+  )
+}
+
 test "a search that gave up doesn't say that there's no fair draw" {
   expect advice(equation + "\nrequire a > 9", patience: 50)
     .starts_with("`equation` had no fair draw among 50 tried of 7,560.")

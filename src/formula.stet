@@ -144,6 +144,34 @@ pub fn Expr.holds(self, values: [Value]) -> Bool fails Undefined {
   truth
 }
 
+// Returns the formula with each of these parts rounded to its number of places.
+pub fn Expr.rounding(self, parts: [(Expr, Size)]) -> Expr {
+  if parts.first_where(((part, _)) => part == self) is some((_, count)) {
+    return :call(:round, [self, :literal(:number(Number.of_int(count)))])
+  }
+
+  match self {
+    :literal(_) | :name(_) => self
+    :negation(operand) => :negation(operand.rounding(parts))
+    :power(base, exponent) => :power(base.rounding(parts), exponent.rounding(parts))
+    :arithmetic(first, rest) => :arithmetic(
+      first.rounding(parts),
+      rest.map(((operator, operand)) => (operator, operand.rounding(parts))),
+    )
+    :comparison(first, rest) => :comparison(
+      first.rounding(parts),
+      rest.map(((relation, operand)) => (relation, operand.rounding(parts))),
+    )
+    :opposite(operand) => :opposite(operand.rounding(parts))
+    :all_of(operands) => :all_of(operands.map(operand => operand.rounding(parts)))
+    :any_of(operands) => :any_of(operands.map(operand => operand.rounding(parts)))
+    :conditional(condition, if_true, if_false) =>
+      :conditional(condition.rounding(parts), if_true.rounding(parts), if_false.rounding(parts))
+    :call(function, arguments) =>
+      :call(function, arguments.map(argument => argument.rounding(parts)))
+  }
+}
+
 fn bounded(take number: Number) -> Number {
   if [number.numerator.magnitude, number.denominator.magnitude].any(
     n => n.compare(too_large) >= 0

@@ -2,6 +2,7 @@
 //
 // Nothing here depends on the rest of the file: even lines are counted from the question's heading.
 // That's what keeps an edit to one question from reaching another.
+import ./formula { Expr }
 import ./pool { Pool }
 import ./reader { Formula }
 import ./wording { Wording }
@@ -35,5 +36,9 @@ pub data Mistake { name: Text, offset: Offset, reveals: List<Passage> = [] }
 pub data Condition { offset: Offset, formula: Formula, is_for_every_choice: Bool }
 pub data Passage { offset: Offset, wording: Wording }
 
-// `compared` is what the answer is worth, whichever way it's written.
-pub data Answer { passage: Passage, compared: List<Formula>, compared_offset: Offset }
+pub data Answer {
+  passage: Passage,
+  compared: List<Formula>,  // What the answer is worth, whichever way it's written.
+  compared_offset: Offset,
+  compared_rounded: List<Expr>?,  // The same from the rounded numbers, if the answer shows any.
+}

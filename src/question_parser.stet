@@ -219,7 +219,19 @@ fn Draft.finish(take self, take name: Text) -> Question fails BadLine {
   }
 
   (compared_offset, compared) = @compared else (passage.offset, shown)
-  answer = Answer { passage, compared, compared_offset }
+  rounded = passage.wording.rounded_parts()
+  answer = Answer {
+    passage,
+    compared,
+    compared_offset,
+    // With one value, two choices that are equal once rounded also look the same.
+    compared_rounded: if shown.size > 1 and not rounded.is_empty() {
+      compared.map(part => part.expr.rounding(rounded))
+    } else {
+      none
+    },
+  }
+
   Question {
     name,
     pools: @pools,

@@ -37,6 +37,12 @@ test "conditions" {
   expect outcome("if min = \"m\" then 1 else if min = \"km\" then 1000 else 0") == "1000"
 }
 
+test "a part is rounded wherever it stands in a formula" {
+  source = "if not -X < X^X or X = 0 and X > 0 then X * max(1, X) else X"
+  rounded = parse(source.replace("X", "(a / 7)")).expr.rounding([(parse("a / 7").expr, 2)])
+  expect rounded == parse(source.replace("X", "round(a / 7, 2)")).expr
+}
+
 test "a formula keeps its source, and where it uses names" {
   parsed = parse("  1 + a * a  # the a here is a comment")
   expect parsed.source == "1 + a * a"

@@ -15,6 +15,7 @@ pub type Flaw =
   | rounded_prompt(Offset)
   | same_value(Run)
   | same_look(Run)
+  | same_once_rounded(Run)
 
 pub spec fn gives(written: Formula, above: [Value], value: Value) -> Bool {
   written.expr.evaluate(above) returns worked and worked == value

@@ -10,13 +10,19 @@ pub data Choice {
   run: Run,
   values: List<Value>,  // What the run got for each of the question's definitions.
   worth: List<Value>,
+  rounded_worth: List<Value>?,  // What it's worth to a student, who sees only its rounded numbers.
   text: Text,
   look: Text,
   reveals: List<Text>,
 }
 
+pub spec fn same_values(a: [Value], b: [Value]) -> Bool {
+  a.size == b.size and every i in 0..a.size { same_value(a[i], b[i]) }
+}
+
 pub spec fn equal_in_value(a: Choice, b: Choice) -> Bool {
-  a.worth.size == b.worth.size and every i in 0..a.worth.size { same_value(a.worth[i], b.worth[i]) }
+  same_values(a.worth, b.worth)
+    or (a.rounded_worth is some(x) and b.rounded_worth is some(y) and same_values(x, y))
 }
 
 pub type Variant {
@@ -69,6 +75,7 @@ pub spec fn is_honest(choice: Choice, asked: Question, drawn: [Value]) -> Bool {
     and look(choice.text) == choice.look
     and worth_of(asked.answer, choice.values) returns worth
     and worth == choice.worth
+    and rounded_worth_of(asked.answer, choice.values) == choice.rounded_worth
     and is_explained(choice, asked)
 }
 
@@ -118,11 +125,18 @@ fn choose(asked: Question, drawn: [Value], run: Run) -> Choice {
     :mistaken(mistake) => fill_all(asked.mistakes[mistake].reveals, run, values)
   }
 
-  Choice { run, values, worth, look: look(text), text, reveals }
+  rounded_worth = rounded_worth_of(answer, values)
+  Choice { run, values, worth, rounded_worth, look: look(text), text, reveals }
 }
 
 fn worth_of(answer: Answer, values: [Value]) -> List<Value> {
   answer.compared.map(part => as_compared(part.expr.evaluate(values)))
+}
+
+// "1.0 or 2.0" equals "2.0 or 1.0", even if the first 1.0 was 1.01 and the second was 1.04.
+// Rounding can also leave a choice with no value, as in "3/0", and then it equals no other.
+fn rounded_worth_of(answer: Answer, values: [Value]) -> List<Value>? {
+  (try answer.compared_rounded).map(part => as_compared(part.evaluate(values))) catch _ { none }
 }
 
 // A number in quotes is still a number to a student, so "1/2" equals "0.5".
@@ -173,20 +187,33 @@ fn check_distinct(choice: Choice, others: [Choice]) {
   }
 
   for other in others {
-    if is_worth_the_same(choice, other) {
+    if are_same_values(choice.worth, other.worth) {
       fail Unfair { run: choice.run, flaw: :same_value(other.run) }
     }
 
     if choice.look == other.look { fail Unfair { run: choice.run, flaw: :same_look(other.run) } }
+    if is_same_once_rounded(choice, other) {
+      fail Unfair { run: choice.run, flaw: :same_once_rounded(other.run) }
+    }
   }
 }
 
 pub fn is_worth_the_same(a: Choice, b: Choice) -> Bool {
   claim result == equal_in_value(a, b)
 
-  if a.worth.size != b.worth.size { return false }
-  for i, part in a.worth {
-    if not part.is_same_value(b.worth[i]) { return false }
+  are_same_values(a.worth, b.worth) or is_same_once_rounded(a, b)
+}
+
+fn is_same_once_rounded(a: Choice, b: Choice) -> Bool {
+  a.rounded_worth is some(x) and b.rounded_worth is some(y) and are_same_values(x, y)
+}
+
+fn are_same_values(a: [Value], b: [Value]) -> Bool {
+  claim result == same_values(a, b)
+
+  if a.size != b.size { return false }
+  for i, part in a {
+    if not part.is_same_value(b[i]) { return false }
   }
 
   true

@@ -1,5 +1,5 @@
 // Text with formulas in braces, as in "Solve {a}x {b with sign} = {c}."
-import ./formula { Value, max_digits }
+import ./formula { Expr, Value, max_digits }
 import ./number { Number }
 import ./reader { Formula, Names, Reader, problem }
 
@@ -79,6 +79,22 @@ fn parse_sign(edit input: Reader) -> Sign {
 
 pub fn Wording.blanks(self) -> List<Blank> {
   @pieces.filter_map(piece => if piece is :blank(blank) { blank } else { none })
+}
+
+// Returns each formula that a reader only sees rounded, with the most places that it's shown to.
+pub fn Wording.rounded_parts(self) -> List<(Expr, Size)> {
+  blanks = @blanks()
+  var parts = List<(Expr, Size)>()
+  for blank in blanks {
+    :places(places) = blank.notation else continue
+    is_shown_better = blanks.any(
+      other => other.formula.expr == blank.formula.expr
+        and if other.notation is :places(more) { more > places } else { true }
+    )
+    if not is_shown_better { parts.push((blank.formula.expr, places)) }
+  }
+
+  parts
 }
 
 pub fn Wording.fill(self, values: [Value]) -> Text {
