@@ -37,8 +37,8 @@ Choices:
 - Two choices look the same if they differ only in spacing, invisible characters, Unicode
   compatibility forms, or common lookalikes such as - and −, I and l, or Latin and Cyrillic A.
   Case counts as a difference.
-- Text is compared as it's written, except that text which spells a number, such as "1/2", has that
-  number's value.
+- Text is compared as it's written, except that text which spells a number, such as "1/2" or
+  "1½", has that number's value. Text with a comma, a unit or a % sign isn't read as a number.
 - An answer with more than one value in braces is refused unless it has a `compare` line.
 - If such an answer rounds a value, choices are also compared as they're printed, so "1.0 or 2.0"
   equals "2.0 or 1.0" whatever was rounded away. For that, the `compare` line has to use the same

@@ -2,7 +2,7 @@
 import random
 import ./formula { Value, same_value }
 import ./looks { look }
-import ./number { Number }
+import ./numeral { spelled_number }
 import ./question { Answer, Passage, Question }
 import ./solution { Run, Unfair, is_worked, meets_conditions, undefined, work }
 
@@ -141,7 +141,7 @@ fn rounded_worth_of(answer: Answer, values: [Value]) -> List<Value>? {
 
 // A number in quotes is still a number to a student, so "1/2" equals "0.5".
 fn as_compared(take value: Value) -> Value {
-  if value is :text(text) and Number.parse(look(text)) is some(number) {
+  if value is :text(text) and spelled_number(text) is some(number) {
     :number(number)
   } else {
     value

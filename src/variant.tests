@@ -67,6 +67,7 @@ test "different values that are printed alike are unfair" {
 
 test "equal values that are printed differently are unfair" {
   expect with_one_mistake(`"1/2"`, `"0.50"`, `{x}`) fails same_value_as_correct
+  expect with_one_mistake(`"1½"`, `"3/2"`, `{x}`) fails same_value_as_correct
   expect with_one_mistake(
     "1",
     "2",
