@@ -16,6 +16,10 @@ pub spec fn Number.is_ratio(self, top: Int, bottom: Int) -> Bool {
 pub spec fn Number.top(self) -> Int { @numerator.value() }
 pub spec fn Number.bottom(self) -> Int { @denominator.value() }
 
+pub spec fn Number.is_at_most(self, other: Number) -> Bool {
+  @top() * other.bottom() <= other.top() * @bottom()
+}
+
 // Whether this many decimal places are enough to write the number exactly.
 pub spec fn Number.ends_within(self, places: Size) -> Bool {
   @top() * big.power(10, places) % @bottom() == 0
@@ -153,6 +157,13 @@ pub fn Number.is_exact_to(self, places: Size) -> Bool {
 
   division = @numerator.mul(power_of_ten(places)).div_rem_floor(@denominator)
   (division else panic("a denominator isn't zero")).remainder.is_zero()
+}
+
+// Returns the greatest whole number that isn't above this one.
+pub fn Number.floor(self) -> Integer {
+  claim result.value() * @bottom() <= @top() < (result.value() + 1) * @bottom()
+
+  (@numerator.div_rem_floor(@denominator) else panic("a denominator isn't zero")).quotient
 }
 
 // Returns none if the root isn't a fraction, as that of 2 isn't.

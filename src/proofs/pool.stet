@@ -1,0 +1,103 @@
+// The algebra of fractions that the claims about a range need.
+part of pool
+
+proof fn scaling_keeps_order(a: Int, b: Int, factor: Int) {
+  require factor > 0
+  claim (a <= b) == (a * factor <= b * factor)
+}
+
+// A number and a fraction that's equal to it are on the same side of any other fraction.
+proof fn same_side(number: Number, top: Int, bottom: Int, other_top: Int, other_bottom: Int) {
+  require bottom > 0, number.is_ratio(top, bottom)
+  claim (number.top() * other_bottom <= other_top * number.bottom())
+    == (top * other_bottom <= other_top * bottom)
+  claim (other_top * number.bottom() <= number.top() * other_bottom)
+    == (other_top * bottom <= top * other_bottom)
+
+  scaling_keeps_order(number.top() * other_bottom, other_top * number.bottom(), bottom)
+  scaling_keeps_order(other_top * number.bottom(), number.top() * other_bottom, bottom)
+  scaling_keeps_order(top * other_bottom, other_top * bottom, number.bottom())
+  scaling_keeps_order(other_top * bottom, top * other_bottom, number.bottom())
+  big.multiply_both_sides(other_bottom, number.top() * bottom, top * number.bottom())
+}
+
+// Stepping from `first` stays within `last` for as many steps as there are gaps between them.
+proof fn steps_fit_gaps(
+  first: Number,
+  last: Number,
+  spacing: Number,
+  width: Number,
+  gaps: Number,
+  steps: Int,
+) {
+  require spacing.top() > 0
+  require width.is_ratio(
+    last.top() * first.bottom() - first.top() * last.bottom(),
+    last.bottom() * first.bottom(),
+  )
+  require gaps.is_ratio(width.top() * spacing.bottom(), width.bottom() * spacing.top())
+  claim (steps * gaps.bottom() <= gaps.top())
+    == ((first.top() * spacing.bottom() + steps * spacing.top() * first.bottom()) * last.bottom()
+      <= last.top() * (first.bottom() * spacing.bottom()))
+
+  same_side(gaps, width.top() * spacing.bottom(), width.bottom() * spacing.top(), steps, 1)
+  same_side(
+    width,
+    last.top() * first.bottom() - first.top() * last.bottom(),
+    last.bottom() * first.bottom(),
+    steps * spacing.top(),
+    spacing.bottom(),
+  )
+}
+
+proof fn sum_is_after(range: Range, steps: Int, distance: Number, number: Number) {
+  require distance.is_ratio(range.spacing.top() * steps, range.spacing.bottom())
+  require number.is_ratio(
+    range.first.top() * distance.bottom() + distance.top() * range.first.bottom(),
+    range.first.bottom() * distance.bottom(),
+  )
+  claim range.is_after(steps, number)
+
+  big.multiply_both_sides(
+    range.spacing.bottom(),
+    number.top() * (range.first.bottom() * distance.bottom()),
+    (range.first.top() * distance.bottom() + distance.top() * range.first.bottom())
+      * number.bottom(),
+  )
+  big.multiply_both_sides(
+    range.first.bottom() * number.bottom(),
+    distance.top() * range.spacing.bottom(),
+    range.spacing.top() * steps * distance.bottom(),
+  )
+  scaling_keeps_order(
+    number.top() * range.bottom(),
+    range.top_after(steps) * number.bottom(),
+    distance.bottom(),
+  )
+  scaling_keeps_order(
+    range.top_after(steps) * number.bottom(),
+    number.top() * range.bottom(),
+    distance.bottom(),
+  )
+}
+
+// The steps that are counted are just those that land between the two ends.
+pub proof fn counted_steps_are_within(range: Range, steps: Int, number: Number) {
+  require steps >= 0, range.is_after(steps, number)
+  claim range.first.is_at_most(number)
+  claim number.is_at_most(range.last) == (steps < range.count.value())
+
+  same_side(number, range.top_after(steps), range.bottom(), range.first.top(), range.first.bottom())
+  same_side(number, range.top_after(steps), range.bottom(), range.last.top(), range.last.bottom())
+  scaling_keeps_order(0, steps, range.spacing.top() * range.first.bottom() * range.first.bottom())
+  scaling_keeps_order(
+    steps,
+    range.count.value() - 1,
+    range.spacing.top() * range.first.bottom() * range.last.bottom(),
+  )
+  scaling_keeps_order(
+    range.count.value(),
+    steps,
+    range.spacing.top() * range.first.bottom() * range.last.bottom(),
+  )
+}
