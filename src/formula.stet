@@ -75,6 +75,10 @@ pub spec fn same_value(a: Value, b: Value) -> Bool {
   }
 }
 
+pub spec fn same_values(a: [Value], b: [Value]) -> Bool {
+  a.size == b.size and every i in 0..a.size { same_value(a[i], b[i]) }
+}
+
 pub fn Value.is_same_value(self, other: Value) -> Bool {
   claim result == same_value(self, other)
 

@@ -2,7 +2,7 @@
 part proofs/pool
 
 import big { Nat }
-import ./formula { Value }
+import ./formula { Value, same_value }
 import ./number { Number }
 import ./reader { Formula, Kind, Reader, problem }
 
@@ -36,6 +36,11 @@ pub spec fn Range.is_after(self, steps: Int, number: Number) -> Bool {
   number.is_ratio(@top_after(steps), @bottom())
 }
 
+pub spec fn Range.steps_to(self, number: Number) -> Int {
+  (number.top() * @bottom() - @top_after(0) * number.bottom())
+    / (@spacing.top() * @first.bottom() * number.bottom())
+}
+
 // Whether the value is one that the `draw` line allows.
 pub spec fn Pool.allows(self, value: Value) -> Bool {
   match self {
@@ -44,6 +49,14 @@ pub spec fn Pool.allows(self, value: Value) -> Bool {
       and number.is_at_most(range.last)
       and any steps: Nat { range.is_after(steps.value(), number) }
     :listed(values) => values.has(value)
+  }
+}
+
+// Where a value that the pool allows comes among its values.
+pub spec fn Pool.position(self, value: Value) -> Int {
+  match self {
+    :range(range) => if value is :number(number) { range.steps_to(number) } else { 0 }
+    :listed(values) => values.find(value) else 0
   }
 }
 
@@ -124,9 +137,8 @@ pub fn Pool.count(self) -> Nat {
 pub fn Pool.value_at(self, index: Nat) -> Value {
   require index.compare(@count()) < 0
   claim @allows(result)
-  claim match self {
-    :range(range) => result is :number(number) and range.is_after(index.value(), number)
-    :listed(values) => result == values[index.value()]
+  claim every wanted: Value {
+    if @allows(wanted) and @position(wanted) == index.value() { same_value(wanted, result) }
   }
 
   match self {
@@ -135,6 +147,14 @@ pub fn Pool.value_at(self, index: Nat) -> Value {
       number = range.first.plus(distance)
       proof sum_is_after(range, index.value(), distance, number)
       proof counted_steps_are_within(range, index.value(), number)
+      prove every wanted: Value {
+        if @allows(wanted) and @position(wanted) == index.value() {
+          same_value(wanted, :number(number))
+        }
+      } by {
+        position_settles_value(self, wanted, number)
+      }
+
       :number(number)
     }
     :listed(values) => values[Int(index.to_u64() else panic("it's below a list's size"))]

@@ -1,6 +1,6 @@
 // One version of one question. A Variant can only be made from a draw that's fair.
 import random
-import ./formula { Value, same_value }
+import ./formula { Value, same_values }
 import ./looks { look }
 import ./numeral { spelled_number }
 import ./question { Answer, Passage, Question }
@@ -14,10 +14,6 @@ pub data Choice {
   text: Text,
   look: Text,
   reveals: List<Text>,
-}
-
-pub spec fn same_values(a: [Value], b: [Value]) -> Bool {
-  a.size == b.size and every i in 0..a.size { same_value(a[i], b[i]) }
 }
 
 pub spec fn equal_in_value(a: Choice, b: Choice) -> Bool {

@@ -1,7 +1,7 @@
 // The algebra of fractions that the claims about a range need.
 part of pool
 
-proof fn scaling_keeps_order(a: Int, b: Int, factor: Int) {
+pub proof fn scaling_keeps_order(a: Int, b: Int, factor: Int) {
   require factor > 0
   claim (a <= b) == (a * factor <= b * factor)
 }
@@ -82,7 +82,7 @@ proof fn sum_is_after(range: Range, steps: Int, distance: Number, number: Number
 }
 
 // The steps that are counted are just those that land between the two ends.
-pub proof fn counted_steps_are_within(range: Range, steps: Int, number: Number) {
+proof fn counted_steps_are_within(range: Range, steps: Int, number: Number) {
   require steps >= 0, range.is_after(steps, number)
   claim range.first.is_at_most(number)
   claim number.is_at_most(range.last) == (steps < range.count.value())
@@ -100,4 +100,54 @@ pub proof fn counted_steps_are_within(range: Range, steps: Int, number: Number) 
     steps,
     range.spacing.top() * range.first.bottom() * range.last.bottom(),
   )
+}
+
+proof fn steps_are_recovered(range: Range, steps: Int, number: Number) {
+  require steps >= 0, range.is_after(steps, number)
+  claim range.steps_to(number) == steps
+
+  spec stride = range.spacing.top() * range.first.bottom() * number.bottom()
+  big.division_is_unique(
+    number.top() * range.bottom() - range.top_after(0) * number.bottom(),
+    stride,
+    steps,
+    0,
+  )
+}
+
+// Every value that a pool allows is among those that it counts.
+pub proof fn has_position(of_pool: Pool, value: Value) {
+  require of_pool.allows(value)
+  claim 0 <= of_pool.position(value) < of_pool.size()
+  claim if of_pool is :range(range) and value is :number(number) {
+    range.is_after(of_pool.position(value), number)
+  }
+
+  if of_pool is :range(range) and value is :number(number) {
+    prove every steps: Nat {
+      if range.is_after(steps.value(), number) {
+        range.steps_to(number) == steps.value() and steps.value() < range.count.value()
+      }
+    } by {
+      steps_are_recovered(range, steps.value(), number)
+      counted_steps_are_within(range, steps.value(), number)
+    }
+  }
+}
+
+proof fn position_settles_value(of_pool: Pool, value: Value, number: Number) {
+  require of_pool.allows(value)
+  require of_pool is :range(range) and range.is_after(of_pool.position(value), number)
+  claim same_value(value, :number(number))
+
+  has_position(of_pool, value)
+  if of_pool is :range(range) and value is :number(other) {
+    same_side(
+      number,
+      range.top_after(of_pool.position(value)),
+      range.bottom(),
+      other.top(),
+      other.bottom(),
+    )
+  }
 }
