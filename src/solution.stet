@@ -32,10 +32,8 @@ pub spec fn follows(
   match definition.source {
     :drawn(pool) => pool < drawn.size and value == drawn[pool]
     :given(given) => gives(given, above, value)
-    :step(step) => if step.slips.any(slip => run == :mistaken(slip.mistake)) {
-      any slip in step.slips {
-        run == :mistaken(slip.mistake) and gives(slip.formula, above, value)
-      }
+    :step(step) => if step.slips.first_where(slip => run == :mistaken(slip.mistake)) is some(slip) {
+      gives(slip.formula, above, value)
     } else {
       gives(step.correct, above, value)
     }
@@ -71,6 +69,9 @@ fn evaluate(written: Formula, offset: Offset, run: Run, values: [Value]) -> Valu
 
 fn next_value(definition: Definition, drawn: [Value], run: Run, above: [Value]) -> Value {
   claim if succeeds { follows(definition, drawn, run, above, result) }
+  claim every value: Value {
+    if follows(definition, drawn, run, above, value) { succeeds and result == value }
+  }
 
   match definition.source {
     :drawn(pool) => drawn[pool]
@@ -87,9 +88,21 @@ fn next_value(definition: Definition, drawn: [Value], run: Run, above: [Value]) 
 pub fn work(asked: Question, drawn: [Value], run: Run) -> List<Value> fails Unfair {
   claim if succeeds { is_worked(asked, drawn, run, result) }
   claim if succeeds { meets_conditions(asked, run, result) }
+  claim every worked: List<Value> {
+    if is_worked(asked, drawn, run, worked) and meets_conditions(asked, run, worked) {
+      succeeds and result == worked
+    }
+  }
 
   var values = List<Value>()
-  for definition in asked.definitions { values.push(next_value(definition, drawn, run, values)) }
+  for at, definition in asked.definitions {
+    invariant values.size == at
+    invariant every worked: List<Value> {
+      if is_worked(asked, drawn, run, worked) { values == worked[..at] }
+    }
+
+    values.push(next_value(definition, drawn, run, values))
+  }
 
   for condition in asked.conditions {
     if run != :correct and not condition.is_for_every_choice { continue }

@@ -1,4 +1,6 @@
 // One version of one question. A Variant can only be made from a draw that's fair.
+part proofs/variant
+
 import random
 import ./formula { Value, same_values }
 import ./looks { look }
@@ -78,18 +80,32 @@ pub spec fn is_honest(choice: Choice, asked: Question, drawn: [Value]) -> Bool {
 // Whether there's an honest choice for each of the question's runs and no other choice, and the
 // prompt shows the values of the correct run.
 pub spec fn Variant.is_of(self, asked: Question) -> Bool {
-  @choices.size == asked.mistakes.size + 1 and every choice in @choices {
-    is_honest(choice, asked, @drawn)
-      and if choice.run is :mistaken(mistake) { mistake < asked.mistakes.size }
-      and if choice.run == :correct { is_posed(@prompt, asked, choice.values) }
-  }
+  @choices.size == asked.mistakes.size + 1
+    and every mistake in 0..asked.mistakes.size {
+      any choice in @choices { choice.run == :mistaken(mistake) }
+    }
+    and every choice in @choices {
+      is_honest(choice, asked, @drawn)
+        and if choice.run is :mistaken(mistake) { mistake < asked.mistakes.size }
+        and if choice.run == :correct { is_posed(@prompt, asked, choice.values) }
+    }
+}
+
+// A draw is fair if a version that keeps all of these rules could be made of it.
+pub spec fn is_fair(asked: Question, drawn: [Value]) -> Bool {
+  opaque
+
+  any made: Variant { made.drawn == drawn and made.is_of(asked) }
 }
 
 // The choices are in the order of the question's mistakes, after the correct one.
 pub fn Variant.new(asked: Question, drawn: [Value]) -> Variant fails Unfair {
   claim if succeeds { result.is_of(asked) and result.drawn == drawn }
+  claim succeeds == is_fair(asked, drawn)
 
+  proof fair_has_choice(asked, drawn, :correct)
   var choices: List<Choice> = [choose(asked, drawn, :correct)]
+  proof fair_is_posed(asked, drawn, choices[0])
   prompt = pose(asked, choices[0].values)
   for mistake in 0..asked.mistakes.size {
     invariant choices.size == mistake + 1
@@ -98,16 +114,32 @@ pub fn Variant.new(asked: Question, drawn: [Value]) -> Variant fails Unfair {
       if choice.run is :mistaken(made) { made < mistake }
     }
 
+    invariant every made in 0..mistake { choices[made + 1].run == :mistaken(made) }
+
+    proof fair_has_choice(asked, drawn, :mistaken(mistake))
     wrong = choose(asked, drawn, :mistaken(mistake))
+    prove every other in choices {
+      if is_fair(asked, drawn) {
+        not equal_in_value(wrong, other) and wrong.look != other.look
+      }
+    } by {
+      fair_is_distinct(asked, drawn, wrong, other)
+    }
+
     check_distinct(wrong, choices)
     choices.push(wrong)
   }
 
-  Variant { drawn, prompt, choices }
+  accepted = Variant { drawn, prompt, choices }
+  proof accepted_is_fair(accepted, asked, drawn)
+  accepted
 }
 
 fn choose(asked: Question, drawn: [Value], run: Run) -> Choice {
   claim if succeeds { result.run == run and is_honest(result, asked, drawn) }
+  claim every choice: Choice {
+    if choice.run == run and is_honest(choice, asked, drawn) { succeeds and result == choice }
+  }
 
   answer = asked.answer
   values = work(asked, drawn, run)
@@ -150,6 +182,9 @@ fn fill(passage: Passage, run: Run, values: [Value]) -> Text {
 
 fn fill_all(passages: [Passage], run: Run, values: [Value]) -> List<Text> {
   claim if succeeds { are_filled(result, passages, values) }
+  claim every filled: List<Text> {
+    if are_filled(filled, passages, values) { succeeds and result == filled }
+  }
 
   var lines = List<Text>()
   for passage in passages { lines.push(fill(passage, run, values)) }
@@ -158,6 +193,9 @@ fn fill_all(passages: [Passage], run: Run, values: [Value]) -> List<Text> {
 
 fn pose(asked: Question, values: [Value]) -> List<Text> {
   claim if succeeds { is_posed(result, asked, values) }
+  claim every posed: List<Text> {
+    if is_posed(posed, asked, values) { succeeds and result == posed }
+  }
 
   var prompt = List<Text>()
   for line in asked.prompt { prompt.push(fill_exactly(line, values)) }
