@@ -21,6 +21,13 @@ pub spec fn is_draw(pools: [Pool], values: [Value]) -> Bool {
   values.size == pools.size and every i in 0..pools.size { pools[i].allows(values[i]) }
 }
 
+// Whether these are the very values that a deck deals for some combination.
+pub spec fn is_card(pools: [Pool], values: [Value]) -> Bool {
+  opaque
+
+  any index: Nat { combination(pools, index) == values }
+}
+
 pub spec fn deck_size(pools: [Pool]) -> Int {
   if pools.size == 0 { 1 } else { pools[0].size() * deck_size(pools[1..]) }
 }
@@ -77,7 +84,7 @@ pub fn Deck.new(pools: [Pool], take rng: random.Rng) -> Deck {
 pub fn Deck.deal(edit self) -> List<Value>? {
   claim @pools == old @pools
   claim if result is some(values) {
-    is_draw(@pools, values) and @left.value() == (old @left).value() - 1
+    is_draw(@pools, values) and is_card(@pools, values) and @left.value() == (old @left).value() - 1
   } else {
     (old @left).value() == 0
   }

@@ -1,10 +1,13 @@
 // Searches one question's draws for fair ones, and makes its versions of them.
+part proofs/search
+
 import random
 import sha256
-import ./deck { Deck }
+import ./deck { Deck, deck_size, is_card, is_draw }
+import ./formula { Value, same_values }
 import ./question { Question }
 import ./solution { Unfair }
-import ./variant { Choice, Variant, is_worth_the_same }
+import ./variant { Choice, Gist, Variant, is_fair, is_worth_the_same }
 
 // A search gives up after this many useless draws in a row, since a deck can be all but endless.
 pub const default_patience = 200_000
@@ -28,8 +31,49 @@ pub data Versions { variants: List<Variant>, different: Size, tally: Tally }
 type Search {
   cards: Deck,
   tally: Tally = Tally {},
-  seen: Set<(List<Text>, Text)> = Set(),  // The wording and the correct answer of each fair draw.
+  seen: Set<Gist> = Set(),
   first_answers: Map<List<Text>, Choice> = Map(),  // By wording.
+}
+
+// Whether the version keeps every rule, with values that the question's `draw` lines allow.
+pub spec fn is_version(made: Variant, asked: Question) -> Bool {
+  opaque
+
+  made.is_of(asked) and is_draw(asked.pools, made.drawn)
+}
+
+// Whether the combination, as the deck deals it, is unfair or only repeats a question that's known.
+pub spec fn adds_nothing(asked: Question, wanted: [Value], known: [Gist]) -> Bool {
+  opaque
+
+  any drawn: List<Value> {
+    is_card(asked.pools, drawn)
+      and same_values(wanted, drawn)
+      and if is_fair(asked, drawn) {
+        any made: Variant {
+          made.drawn == drawn and made.is_of(asked) and known.has(made.gist())
+        }
+      }
+  }
+}
+
+// Whether no combination that the `draw` lines allow would make a question other than those known.
+pub spec fn is_exhausted(asked: Question, known: [Gist]) -> Bool {
+  every wanted: List<Value> {
+    if is_draw(asked.pools, wanted) { adds_nothing(asked, wanted, known) }
+  }
+}
+
+// Whether the search has accounted for every combination that has left its deck.
+spec fn Search.is_of(self, asked: Question) -> Bool {
+  @cards.pools == asked.pools
+    and @tally.tried + @cards.left.value() == deck_size(asked.pools)
+    and if @tally.has_tried_all { @cards.left.value() == 0 }
+    and every wanted: List<Value> {
+      if is_draw(asked.pools, wanted) {
+        @cards.has(wanted) or adds_nothing(asked, wanted, @seen.keys())
+      }
+    }
 }
 
 // A question's random numbers come from the seed and its name, and not from its place in the file.
@@ -39,24 +83,38 @@ fn stream(asked: Question, seed: Str, index: Int) -> random.Rng {
 }
 
 fn Search.new(asked: Question, seed: Str) -> Search {
+  claim result.is_of(asked) and result.seen.is_empty() and result.tally.tried == 0
+
   Search { cards: Deck(asked.pools, stream(asked, seed, 0)) }
 }
 
 // Tries the next draw, and returns its variant if that's both fair and new.
 fn Search.try_next(edit self, asked: Question) -> Variant? {
-  claim if result is some(found) { found.is_of(asked) }
+  proved require @is_of(asked)
+  claim @is_of(asked) and @tally.tried == old @tally.tried + 1
+  claim if result is some(found) {
+    is_version(found, asked)
+      and not (old @seen).has(found.gist())
+      and @seen.keys() == (old @seen).keys() + [found.gist()]
+  } else {
+    @seen.keys() == (old @seen).keys()
+  }
 
   drawn = @cards.deal() else panic("the caller checked that draws are left")
   @tally.tried += 1
   @tally.has_tried_all = @cards.left.is_zero()
   found = Variant(asked, drawn) catch unfair {
+    proof unfair_adds_nothing(asked, drawn, @seen.keys())
     @tally.unfair.increment(unfair)
     return none
   }
 
   correct = found.choices[found.correct()]
   @note_ambiguity(found.prompt, correct)
-  if @seen.add((found.prompt, correct.text)) { return found }
+  proof knowing_more(asked, @seen.keys(), found.gist())
+  is_new = @seen.add((found.prompt, correct.text))
+  proof known_adds_nothing(asked, found, @seen.keys())
+  if is_new { return found }
   @tally.repeated += 1
   none
 }
@@ -81,12 +139,38 @@ pub fn versions(
   require count > 0
   claim if succeeds { result.variants.size == count }
   claim if succeeds {
-    every made in result.variants { made.is_of(asked) }
+    every made in result.variants { is_version(made, asked) }
+  }
+
+  // It only fails if no draw is fair, or if it has run out of patience and says so.
+  claim if fails NoFairDraw { tally } {
+    if tally.has_tried_all {
+      is_exhausted(asked, []) and tally.tried == deck_size(asked.pools)
+    } else {
+      tally.tried >= patience
+    }
+  }
+
+  // Versions differ, as far as there are fair draws.
+  claim if succeeds {
+    0 < result.different <= count and every i in 0..result.different {
+      every j in 0..i { result.variants[i].gist() != result.variants[j].gist() }
+    }
+  }
+
+  claim if succeeds and result.different < count {
+    if result.tally.has_tried_all {
+      is_exhausted(asked, result.variants[..result.different].map(made => made.gist()))
+    } else {
+      result.tally.tried >= patience
+    }
   }
 
   var hunt = Search(asked, seed), fair = List<Variant>(), misses = 0
   while fair.size < count and misses < patience and not hunt.tally.has_tried_all {
-    invariant every made in fair { made.is_of(asked) }
+    invariant hunt.is_of(asked) and misses <= hunt.tally.tried and fair.size <= count
+    invariant every made in fair { is_version(made, asked) }
+    invariant hunt.seen.keys() == fair.map(made => made.gist())
 
     if hunt.try_next(asked) is some(found) {
       fair.push(found)
@@ -100,6 +184,11 @@ pub fn versions(
 
   var variants = List<Variant>()
   for version in 0..count {
+    invariant variants.size == version
+    invariant every i in 0..version {
+      is_version(variants[i], asked) and variants[i].gist() == fair[i % fair.size].gist()
+    }
+
     variants.push(shuffled(asked, fair[version % fair.size], seed, version + 1))
   }
 
@@ -108,14 +197,21 @@ pub fn versions(
 
 // Tries up to `size` draws, in the order that `versions` does, to see how a question behaves.
 pub fn survey(asked: Question, seed: Str, size: Int) -> Tally {
+  claim if result.has_tried_all { result.tried == deck_size(asked.pools) }
+
   var hunt = Search(asked, seed)
-  while hunt.tally.tried < size and not hunt.tally.has_tried_all { _ = hunt.try_next(asked) }
+  while hunt.tally.tried < size and not hunt.tally.has_tried_all {
+    invariant hunt.is_of(asked)
+
+    _ = hunt.try_next(asked)
+  }
+
   hunt.tally
 }
 
 fn shuffled(asked: Question, take made: Variant, seed: Str, version: Int) -> Variant {
-  proved require made.is_of(asked)
-  claim result.is_of(asked)
+  proved require is_version(made, asked)
+  claim is_version(result, asked) and result.gist() == (old made).gist()
 
   var rng = stream(asked, seed, version)
   made.shuffle(edit rng)

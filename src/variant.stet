@@ -91,6 +91,20 @@ pub spec fn Variant.is_of(self, asked: Question) -> Bool {
     }
 }
 
+// A version's wording and correct answer. Two versions with the same ones are the same question.
+pub type Gist = (List<Text>, Text)
+
+pub spec fn Variant.gist(self) -> Gist {
+  (
+    @prompt,
+    if @choices.first_where(choice => choice.run == :correct) is some(correct) {
+      correct.text
+    } else {
+      ""
+    },
+  )
+}
+
 // A draw is fair if a version that keeps all of these rules could be made of it.
 pub spec fn is_fair(asked: Question, drawn: [Value]) -> Bool {
   opaque
@@ -103,7 +117,7 @@ pub fn Variant.new(asked: Question, drawn: [Value]) -> Variant fails Unfair {
   claim if succeeds { result.is_of(asked) and result.drawn == drawn }
   claim succeeds == is_fair(asked, drawn)
 
-  proof fair_has_choice(asked, drawn, :correct)
+  proof if is_fair(asked, drawn) { fair_has_choice(asked, drawn, :correct) }
   var choices: List<Choice> = [choose(asked, drawn, :correct)]
   proof fair_is_posed(asked, drawn, choices[0])
   prompt = pose(asked, choices[0].values)
@@ -116,7 +130,7 @@ pub fn Variant.new(asked: Question, drawn: [Value]) -> Variant fails Unfair {
 
     invariant every made in 0..mistake { choices[made + 1].run == :mistaken(made) }
 
-    proof fair_has_choice(asked, drawn, :mistaken(mistake))
+    proof if is_fair(asked, drawn) { fair_has_choice(asked, drawn, :mistaken(mistake)) }
     wrong = choose(asked, drawn, :mistaken(mistake))
     prove every other in choices {
       if is_fair(asked, drawn) {
@@ -256,6 +270,7 @@ fn are_same_values(a: [Value], b: [Value]) -> Bool {
 pub fn Variant.shuffle(edit self, edit rng: random.Rng) {
   claim @drawn == old @drawn and @prompt == old @prompt
   claim is_permutation(@choices, old @choices)
+  claim @gist() == (old self).gist()
 
   rng.shuffle(edit @choices)
 }
@@ -264,6 +279,7 @@ pub fn Variant.shuffle(edit self, edit rng: random.Rng) {
 pub fn Variant.correct(self) -> Size {
   claim never panics
   claim result < @choices.size and @choices[result].run == :correct
+  claim @gist() == (@prompt, @choices[result].text)
 
   @choices.find_where(choice => choice.run == :correct) else panic("one choice is correct")
 }

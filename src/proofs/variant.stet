@@ -38,10 +38,8 @@ proof fn accepted_is_fair(made: Variant, asked: Question, drawn: [Value]) {
 }
 
 proof fn fair_has_choice(asked: Question, drawn: [Value], run: Run) {
-  require if run is :mistaken(mistake) { mistake < asked.mistakes.size }
-  claim if is_fair(asked, drawn) {
-    any choice: Choice { choice.run == run and is_honest(choice, asked, drawn) }
-  }
+  require is_fair(asked, drawn), if run is :mistaken(mistake) { mistake < asked.mistakes.size }
+  claim any choice: Choice { choice.run == run and is_honest(choice, asked, drawn) }
 }
 
 proof fn fair_is_posed(asked: Question, drawn: [Value], correct: Choice) {
