@@ -1,11 +1,11 @@
 // Lays out the teacher's key: the worked solution, and what each wrong choice reveals.
 import ./exam { Exam }
 import ./formula { Value }
-import ./paper { Paper, letter, question_text }
+import ./paper { Paper, Item, items_text, letter }
 import ./question { Question }
 import ./reader { Formula }
 import ./solution { slip_on }
-import ./variant { Choice }
+import ./variant { Choice, Variant }
 import ./wording { substituted }
 
 const answers_per_line = 10
@@ -13,13 +13,14 @@ const answers_per_line = 10
 pub fn text(of_paper: Paper, of_exam: Exam) -> Text {
   var page = "{of_exam.title}\nKey to version {of_paper.version} (code {of_paper.code()})\n\n"
   page.add(answer_lines(of_paper))
-  for at, made in of_paper.questions {
-    asked = of_exam.entries[at].question
-    correct = made.choices[made.correct()]
-    page.add(question_text(at + 1, made, choice => explain(choice, correct, asked)))
-  }
+  var items = List<Item>()
+  for at, made in of_paper.questions { items.push(explained(made, of_exam.entries[at].question)) }
+  page + items_text(items)
+}
 
-  page
+fn explained(made: Variant, asked: Question) -> Item {
+  correct = made.choices[made.correct()]
+  Item { prompt: made.prompt, entries: made.choices.map(choice => explain(choice, correct, asked)) }
 }
 
 // The correct letters alone, for marking.
