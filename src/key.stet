@@ -1,7 +1,7 @@
 // Lays out the teacher's key: the worked solution, and what each wrong choice reveals.
 import ./exam { Exam }
 import ./formula { Value }
-import ./paper { Paper, Item, items_text, letter }
+import ./paper { Paper, Item, items_text, layout, letter, letters }
 import ./question { Question }
 import ./reader { Formula }
 import ./solution { slip_on }
@@ -9,32 +9,100 @@ import ./variant { Choice, Variant }
 import ./wording { substituted }
 
 const answers_per_line = 10
+const next_line = "\n         "
 
-pub fn text(of_paper: Paper, of_exam: Exam) -> Text {
-  var page = "{of_exam.title}\nKey to version {of_paper.version} (code {of_paper.code()})\n\n"
-  page.add(answer_lines(of_paper))
-  var items = List<Item>()
-  for at, made in of_paper.questions { items.push(explained(made, of_exam.entries[at].question)) }
-  page + items_text(items)
+// Whether the lines give the choice's text, then whose it is, and then what it reveals.
+spec fn explains(lines: [Text], choice: Choice, asked: Question) -> Bool {
+  lines.size > choice.reveals.size
+    and lines[1..choice.reveals.size + 1] == choice.reveals
+    and match choice.run {
+      :correct => lines[0] == choice.text + "  [correct]"
+      :mistaken(mistake) => mistake < asked.mistakes.size
+        and lines[0] == choice.text + "  [mistake: " + asked.mistakes[mistake].name + "]"
+    }
 }
 
-fn explained(made: Variant, asked: Question) -> Item {
-  correct = made.choices[made.correct()]
-  Item { prompt: made.prompt, entries: made.choices.map(choice => explain(choice, correct, asked)) }
+// Whether the item has the version's choices in the paper's order, so under the paper's letters.
+spec fn is_key_to(item: Item, made: Variant, asked: Question) -> Bool {
+  opaque
+
+  item.prompt == made.prompt
+    and item.entries.size == made.choices.size
+    and every position, choice in made.choices { explains(item.entries[position], choice, asked) }
+}
+
+// What the `Answers:` line has for a question, such as "  2-C".
+spec fn answer_entry(at: Int, made: Variant) -> [u8] {
+  gap: [u8] = if at == 0 { "" } else if at % answers_per_line == 0 { next_line } else { "  " }
+  correct = made.choices.find_where(choice => choice.run == :correct) else 0
+  gap + signed_decimal(at + 1) + "-" + letters(correct)
+}
+
+spec fn answer_list(questions: [Variant]) -> [u8] {
+  opaque
+
+  range_list(0, questions.size).flat_map(at => answer_entry(at, questions[at]))
+}
+
+pub spec fn is_printed_on(page: Text, of_paper: Paper, of_exam: Exam) -> Bool {
+  opaque
+
+  of_paper.questions.size <= of_exam.entries.size and any items: List<Item> {
+    items.size == of_paper.questions.size
+      and every q, made in of_paper.questions {
+        is_key_to(items[q], made, of_exam.entries[q].question)
+      }
+      and page
+        == of_exam.title
+          + "\nKey to version "
+          + signed_decimal(of_paper.version)
+          + " (code "
+          + of_paper.code()
+          + ")\n\nAnswers: "
+          + answer_list(of_paper.questions)
+          + "\n"
+          + layout(items)
+  }
+}
+
+pub fn text(of_paper: Paper, of_exam: Exam) -> Text {
+  claim is_printed_on(result, of_paper, of_exam)
+
+  var items = List<Item>()
+  for at, made in of_paper.questions { items.push(explained(made, of_exam.entries[at].question)) }
+
+  heading = "{of_exam.title}\nKey to version {of_paper.version} (code {of_paper.code()})"
+  "{heading}\n\nAnswers: {answers(of_paper.questions)}\n{items_text(items)}"
 }
 
 // The correct letters alone, for marking.
-fn answer_lines(of_paper: Paper) -> Text {
-  answers = List.filled_by(
-    of_paper.questions.size,
-    at => "{at + 1}-{letter(of_paper.questions[at].correct())}",
-  )
-  "Answers: "
-    + answers.chunks(answers_per_line).map(row => row.join("  ")).join("\n         ")
-    + "\n"
+fn answers(questions: [Variant]) -> Text {
+  claim result == answer_list(questions)
+
+  var list = ""
+  for at, made in questions { list.add(answer(at, made)) }
+  list
+}
+
+fn answer(at: Size, made: Variant) -> Text {
+  claim result == answer_entry(at, made)
+
+  gap = if at == 0 { "" } else if at % answers_per_line == 0 { next_line } else { "  " }
+  "{gap}{at + 1}-{letter(made.correct())}"
+}
+
+fn explained(made: Variant, asked: Question) -> Item {
+  claim is_key_to(result, made, asked)
+
+  correct = made.choices[made.correct()]
+  var entries = List<List<Text>>()
+  for choice in made.choices { entries.push(explain(choice, correct, asked)) }
+  Item { prompt: made.prompt, entries }
 }
 
 fn explain(choice: Choice, correct: Choice, asked: Question) -> List<Text> {
+  claim explains(result, choice, asked)
+
   verdict: Text = match choice.run {
     :correct => "correct"
     :mistaken(mistake) => "mistake: {asked.mistakes[mistake].name}"

@@ -73,6 +73,21 @@ test "the key explains each choice, and `print` puts the keys after the papers" 
   })
 }
 
+test "the answers go on to another line after every ten" with scenarios {
+  questions = List.filled_by(21, at => equation.replace("equation", "q{at}")).join("\n")
+  with_exam(questions, () => {
+    page = run_command("key in -n 1").stdout
+    keyed = page.lines().filter(line => line.ends_with("[correct]"))
+    answers = List.filled_by(21, at => "{at + 1}-{keyed[at].trim()[..1]}")
+    expect page.lines()[3..7] == [
+      "Answers: " + answers[..10].join("  "),
+      "         " + answers[10..20].join("  "),
+      "         " + answers[20],
+      "",
+    ]
+  })
+}
+
 test "options take the place of the file's settings" with scenarios {
   with_exam(quiz, () => {
     expect run_command("papers in -n 3").stdout.starts_with(papers + "\u{c}\nQuiz\nVersion 3")
