@@ -1,6 +1,6 @@
 // An exam, and the drawing of all its questions.
 import ./question { Question }
-import ./search { Tally, Versions }
+import ./search { Tally, Versions, is_exhausted, is_version }
 
 pub type VersionCount = u32 where it >= 1
 
@@ -17,12 +17,43 @@ pub data Entry { line: Int, question: Question }
 
 pub type Outcome = drawn(Versions) | impossible(Tally)
 
+// Whether the versions keep every rule, and are what the search gives for this question by itself.
+pub spec fn are_versions(drawn: Versions, asked: Question, seed: Str, count: VersionCount) -> Bool {
+  opaque
+
+  search.versions(asked, seed, count) returns alone
+    and identical(alone, drawn)
+    and every made in drawn.variants { is_version(made, asked) }
+}
+
+pub spec fn is_outcome(outcome: Outcome, asked: Question, seed: Str, count: VersionCount) -> Bool {
+  match outcome {
+    :drawn(drawn) => are_versions(drawn, asked, seed, count)
+    :impossible(tally) => if tally.has_tried_all {
+      is_exhausted(asked, [])
+    } else {
+      tally.tried >= search.default_patience
+    }
+  }
+}
+
+// Whether these are the versions of each of the exam's questions, in order.
+pub spec fn Exam.has_drawn(self, questions: [Versions]) -> Bool {
+  questions.size == @entries.size
+    and every q, entry in @entries { are_versions(questions[q], entry.question, @seed, @versions) }
+}
+
 fn draw_one(asked: Question, seed: Str, count: VersionCount) -> Outcome {
+  claim is_outcome(result, asked, seed, count)
+
   :drawn(search.versions(asked, seed, count) catch failure { return :impossible(failure.tally) })
 }
 
 // Returns an outcome for each question.
 pub fn Exam.draw(self) -> List<Outcome> {
+  claim result.size == @entries.size
+    and every q, entry in @entries { is_outcome(result[q], entry.question, @seed, @versions) }
+
   @entries.map(entry => draw_one(entry.question, @seed, @versions))
 }
 

@@ -2,10 +2,9 @@
 import cli
 import io
 import ./advice
-import ./exam { Exam, VersionCount }
+import ./exam { Exam, VersionCount, are_versions }
 import ./exam_parser
-import ./key
-import ./paper
+import ./printout { is_printout }
 import ./search { Tally, Versions }
 
 // Makes versions of a multiple-choice exam, where each wrong choice comes from a named mistake.
@@ -37,6 +36,9 @@ data Failure { exit: Exit, message: Text }
 const quick_survey = 1_000
 const full_survey = 10_000
 
+// A form feed makes a printer start each page on a new sheet.
+const page_break = "\u{c}\n"
+
 data Reviewed { drawn: Versions, survey: Tally }
 
 fn at_line(file: cli.File, line: Int, message: Str) -> Text { "{file.text()}:{line}: {message}" }
@@ -60,8 +62,16 @@ fn load(file: cli.File, options: Options) -> Exam {
 // Draws every question, and reports on each that needs attention. It fails if any has no fair draw,
 // so that no paper lacks a question.
 fn draw_questions(file: cli.File, loaded: Exam, survey_size: Int) -> List<Reviewed> {
+  claim if succeeds { loaded.has_drawn(result.map(reviewed => reviewed.drawn)) }
+
   var questions = List<Reviewed>(), problems = List<Text>()
   for at, outcome in take loaded.draw() {
+    invariant if problems.is_empty() {
+      questions.size == at and every q in 0..at {
+        are_versions(questions[q].drawn, loaded.entries[q].question, loaded.seed, loaded.versions)
+      }
+    }
+
     entry = loaded.entries[at]
     match take outcome {
       :impossible(tally) =>
@@ -84,21 +94,27 @@ fn draw_questions(file: cli.File, loaded: Exam, survey_size: Int) -> List<Review
   questions
 }
 
-// A form feed between pages makes a printer start each on a new sheet.
 fn print_pages(pages: [Text]) {
-  io.write_stdout(pages.join("\u{c}\n")) catch e {
+  claim if succeeds { io.printed() == pages.join(page_break) }
+
+  io.write_stdout(pages.join(page_break)) catch e {
     fail Failure { exit: :output_lost, message: "exam: the output is incomplete: {e.text()}" }
   }
 }
 
 fn print_exam(file: cli.File, options: Options, with_papers: Bool, with_keys: Bool) {
+  claim if succeeds {
+    any load(_, _) returned loaded {
+      any pages: List<Text> {
+        is_printout(pages, loaded, with_papers, with_keys)
+          and io.printed() == pages.join(page_break)
+      }
+    }
+  }
+
   loaded = load(file, options)
-  questions = draw_questions(file, loaded, quick_survey)
-  papers = paper.collate(questions.map(reviewed => reviewed.drawn), loaded.versions)
-  var pages = List<Text>()
-  if with_papers { pages.append(papers.map(one => one.text(loaded))) }
-  if with_keys { pages.append(papers.map(one => key.text(one, loaded))) }
-  print_pages(pages)
+  questions = draw_questions(file, loaded, quick_survey).map(reviewed => reviewed.drawn)
+  print_pages(printout.pages(loaded, questions, with_papers, with_keys))
 }
 
 fn check(file: cli.File, options: Options) {
@@ -112,6 +128,12 @@ fn check(file: cli.File, options: Options) {
 }
 
 fn run(options: Options) {
+  // Nothing but the file and the options has a say in what's printed.
+  claim never uses Random
+  claim never uses Clock
+  claim never uses Env
+  claim never uses files except [load]
+
   match options.command {
     :print(file) => print_exam(file, options, with_papers: true, with_keys: true)
     :papers(file) => print_exam(file, options, with_papers: true, with_keys: false)
