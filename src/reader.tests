@@ -1,3 +1,5 @@
+import ./formula { Undefined }
+
 const names: Names = Map.of_pairs([
   ("a", Binding { position: 0, kind: :number }),
   ("größe", Binding { position: 1, kind: :number }),
@@ -35,6 +37,77 @@ test "conditions" {
   expect outcome("a > 0 or a > 5 and a > 9") == "true"
   expect outcome("not a > 5 and not whole(a)") == "false"
   expect outcome("if min = \"m\" then 1 else if min = \"km\" then 1000 else 0") == "1000"
+}
+
+// The formula's value as a float, with 1 and 0 for true and false, or none if it has no value.
+fn as_float(source: Str) -> F64? {
+  text = outcome(source) catch Undefined(_) { return none }
+  if text == "true" { return 1.0 }
+  if text == "false" { return 0.0 }
+  (top, bottom) = text.cut('/')
+  (top.to_float() else panic("{text}")) / ((bottom else "1").to_float() else panic("{text}"))
+}
+
+// Floats hold quarters exactly, and round a quotient as `as_float` does, so they can be the model.
+const quarters: List<F64> = List.filled_by(25, at => F64(at - 12) / 4.0)
+
+fn truth(holds: Bool) -> F64 {
+  if holds { 1.0 } else { 0.0 }
+}
+
+test "each operator agrees with floats, on every pair of small numbers" {
+  for x in quarters {
+    for y in quarters {
+      expect as_float("{x} + {y}") == x + y and as_float("{x} - {y}") == x - y
+      expect as_float("{x} * {y}") == x * y
+      expect as_float("{x} / {y}") == if y == 0.0 { none } else { x / y }
+      expect as_float("{x} = {y}") == truth(x == y) and as_float("{x} != {y}") == truth(x != y)
+      expect as_float("{x} < {y}") == truth(x < y) and as_float("{x} <= {y}") == truth(x <= y)
+      expect as_float("{x} > {y}") == truth(x > y) and as_float("{x} >= {y}") == truth(x >= y)
+      expect as_float("{x} <= {y} < 1") == truth(x <= y and y < 1.0)
+    }
+  }
+}
+
+test "each function agrees with floats, on every pair of small numbers" {
+  for x in quarters {
+    expect as_float("abs({x})") == x.abs() and as_float("whole({x})") == truth(x == x.floor())
+    expect as_float("floor({x})") == x.floor() and as_float("ceil({x})") == x.ceil()
+    expect as_float("round({x})") == x.round()
+    expect as_float("round({x}, 1)") == (x * 10.0).round() / 10.0
+    expect as_float("sqrt({x * x})") == x.abs()
+    expect as_float("sqrt({x}, 2)")
+      == if x < 0.0 { none } else { (x.sqrt() * 100.0).round() / 100.0 }
+    for y in quarters {
+      expect as_float("min({x}, {y})") == min(x, y) and as_float("max({x}, {y})") == max(x, y)
+      expect as_float("mod({x}, {y})") == if y == 0.0 { none } else { x - y * (x / y).floor() }
+
+      raised = x.powi(y.abs().to_int_clamped(0, 3))
+      has_power = y == y.floor() and (x != 0.0 or y > 0.0)
+      expect as_float("({x})^{y}")
+        == if not has_power { none } else if y < 0.0 { 1.0 / raised } else { raised }
+      if x != x.floor() or y != y.floor() {
+        expect as_float("gcd({x}, {y})") is none and as_float("lcm({x}, {y})") is none
+      }
+    }
+  }
+}
+
+test "`and`, `or`, `not` and `if` heed every condition" {
+  (p, q, r) = (each(false, true), each(false, true), each(false, true))
+  [x, y, z] =
+    [p, q, r].map(holds => if holds { "a = 3" } else { "a = 4" }) else panic("there are 3")
+  expect as_float("{x} and {y} and {z}") == truth(p and q and r)
+  expect as_float("{x} or {y} or {z}") == truth(p or q or r)
+  expect as_float("not {x} and {y} or {z}") == truth((not p and q) or r)
+  expect as_float("if {x} then {y} else {z}") == truth(if p { q } else { r })
+}
+
+test "no operator or function gives more than 10,000 digits" {
+  expect outcome("10^9999 * 9").size == 10_000
+  expect outcome(
+    each("10^9999 * 10", "10^9999 * 9 + 10^9999", "10^-9999 / 10", "lcm(10^9999, 11)")
+  ) fails :too_large
 }
 
 test "a part is rounded wherever it stands in a formula" {
