@@ -2,9 +2,10 @@
 import unicode
 
 // The characters of each group are printed alike, or nearly so, and NFKC doesn't merge them.
-// The letters are Latin ones, each followed by its Greek and Cyrillic twins.
+// The letters are Latin ones, each followed by its Greek and Cyrillic twins. Each is written as
+// NFKC leaves it, so the ring ˚ is here as U+030A.
 const lookalikes = """
-  -‐‒–—―− /\u{2044}\u{2215} '‘’′ "“” ·⋅∙• *∗ °˚ Δ∆ |∣
+  -‐‒–—―− /\u{2044}\u{2215} '‘’′ "“” ·⋅∙• *∗ °\u{30a} Δ∆ |∣
   AΑА BΒВ CС EΕЕ HΗН IlΙІ JЈ KΚК MΜМ NΝ OΟО PΡР SЅ TΤТ XΧХ YΥ ZΖ
   aа cс eе iі jј oοо pр sѕ vν xх× yу
   """
@@ -40,6 +41,26 @@ test "spacing, invisible characters and twins in other alphabets make no differe
   expect look("\u{410}\u{392}") == look("AB")
   expect look("e\u{301}") == look("\u{e9}")
   expect look("\u{b5}m") == look("\u{3bc}m")
+}
+
+// These are spelled by their codes, since a slip in the table above can't be seen.
+test "each common lookalike is taken for its twin" {
+  expect look("\u{2010}\u{2011}\u{2012}\u{2013}\u{2014}\u{2015}\u{2212}") == look("-------")
+  expect look("\u{2044}\u{2215}\u{2018}\u{2019}\u{2032}\u{201c}\u{201d}") == look(`//'''""`)
+  expect look("l\u{d7}\u{2217}\u{2223}\u{2206}\u{22c5}\u{2219}\u{2022}") == look("Ix*|\u{394}···")
+  expect look("\u{2da}") == look("\u{b0}")
+
+  greek = "\u{391}\u{392}\u{395}\u{396}\u{397}\u{399}\u{39a}\u{39c}\u{39d}\u{39f}\u{3a1}\u{3a4}"
+  expect look(greek + "\u{3a5}\u{3a7}\u{3bd}\u{3bf}") == look("ABEZHIKMNOPTYXvo")
+
+  cyrillic = "\u{405}\u{406}\u{408}\u{410}\u{412}\u{415}\u{41a}\u{41c}\u{41d}\u{41e}\u{420}"
+  expect look(cyrillic + "\u{421}\u{422}\u{425}") == look("SIJABEKMHOPCTX")
+  expect look("\u{430}\u{435}\u{43e}\u{440}\u{441}\u{443}\u{445}\u{455}\u{456}\u{458}")
+    == look("aeopcyxsij")
+}
+
+test "NFKC changes no lookalike before it's looked up" {
+  expect stand_ins.all((char, _) => unicode.nfkc("{char}") == "{char}")
 }
 
 test "what a reader can tell apart stays apart" {
