@@ -31,3 +31,10 @@ test "there can be more combinations than a machine word counts" {
   var cards = Deck(pools, random.new(1))
   expect (try cards.deal())[2].exact_text().size >= 38
 }
+
+test "every part of a vast range is about as likely" {
+  pools = parse_question(equation.replace("to 40", "to 10^60")).pools[2..]
+  var cards = Deck(pools, random.new(1)), sizes = List<Int>()
+  for _ in 0..1000 { sizes.push((try cards.deal())[0].exact_text().size) }
+  expect 860 < sizes.count(size => size == 60) < 940
+}

@@ -19,6 +19,16 @@ test "a byte-order mark, tabs, no-break spaces and CR LF make no difference" {
     == parse(equation)
 }
 
+test "an accent is the same whichever way an editor encodes it" {
+  expect parse(equation.replace("moved", "de\u{301}place\u{301}"))
+    == parse(equation.replace("moved", "d\u{e9}plac\u{e9}"))
+}
+
+test "no character that could hide or reorder part of a choice is let in" {
+  char = each("\r ", "\u{8}", "\u{c}", "\u{7f}", "\u{85}", "\u{2028}", "\u{202e}", "\u{2066}")
+  expect complaint(equation + char).starts_with("13: the control character U+")
+}
+
 test "a problem is reported with its line in the file" {
   expect complaint("") == "1: the file has no `question` line"
   expect complaint("\nversions {each("0", "-1", "two", "")}")

@@ -95,6 +95,14 @@ test "options take the place of the file's settings" with scenarios {
   })
 }
 
+test "the file's seed is used, unless an option gives another" with scenarios {
+  with_exam("seed retake\n{quiz}", () => {
+    expect run_command("papers in") == run_command("papers in --seed retake")
+    expect run_command("papers in").stdout != papers
+    expect run_command("papers in --seed=").stdout == papers
+  })
+}
+
 test "`check` accounts for every draw" with scenarios {
   // In 3 draws c - b is odd. Of the rest, 2 have b = 0, where keeping its sign changes nothing.
   small = quiz.replace("1 to 9", "2").replace("0 to 20", "0 to 1").replace("1 to 40", "4 to 6")

@@ -34,6 +34,13 @@ test "one mistake can change several steps, and is explained once" {
     == "7: this step already has the mistake `added`"
 }
 
+test "each line of an explanation is kept, and goes with the mistake above it" {
+  text = sample.replace("answer", "reveals Twice.\nmistake halved = w / 2\nreveals Halved.\nanswer")
+  explanations = parse(text.lines()).mistakes
+    .map(mistake => (mistake.name, mistake.reveals.map(line => line.wording.fill([])).join(" ")))
+  expect explanations == [("added", "Added the sides. Twice."), ("halved", "Halved.")]
+}
+
 test "a part that's missing is named" {
   expect complaint("ask ", "ask\n#") == "0: `area` needs an `ask` line"
   expect complaint("answer", "#") == "0: `area` needs an `answer` line"

@@ -144,6 +144,37 @@ test "every paper agrees with its key, and with a model of each mistake" with sc
   for version in 0..50 { mark(pages[version], pages[50 + version]) }
 }
 
+// Papers that have been handed out have to be reproducible, so these codes must never change.
+test "the sample's papers are the ones that it has always had" with scenarios {
+  expect printed(sample, "papers in").lines().filter(line => line.starts_with("Version")).join(", ")
+    == "Version 1 (code 4B6639), Version 2 (code DB13C7), Version 3 (code 6EF152)"
+}
+
+test "a wrong choice's working has just the steps that its mistake changes or upsets"
+    with scenarios {
+  second = """
+    2. Solve -6x + 6 < 18.
+
+       A) x > 2  [mistake: lost-minus]
+          Divided by 6, and not by -6.
+            bound = moved / -a = 12 / -(-6) = 2  (should be moved / a)
+       B) x > -2  [correct]
+            moved = c - b = 18 - 6 = 12
+            bound = moved / a = 12 / (-6) = -2
+            direction = ">"
+       C) x < -2  [mistake: no-flip]
+          Didn't flip the inequality when dividing by a negative number.
+            direction = "<"  (should be ">")
+       D) x > -4  [mistake: kept-sign]
+          Moved 6 to the other side without flipping its sign.
+            moved = c + b = 18 + 6 = 24  (should be c - b)
+            bound = moved / a = 24 / (-6) = -4
+
+    3.
+    """
+  expect printed(sample, "key in -n 1").contains(second)
+}
+
 test "editing one question leaves the others as they were" with scenarios {
   before = printed(sample, "papers in").split('\u{c}').map(read_questions)
   edited = sample.replace(
@@ -160,8 +191,8 @@ test "editing one question leaves the others as they were" with scenarios {
 
 type Damage = byte(at: u16, u8) | drop_line(u8) | swap_lines(u8, u8) | repeat_line(u8)
 
-fn damaged(damage: Damage) -> Text {
-  var lines = sample.lines().map(line => Text(line)), bytes = copy sample.bytes
+fn damaged(text: Str, damage: Damage) -> Text {
+  var lines = text.lines().map(line => Text(line)), bytes = copy text.bytes
   match damage {
     :byte(at, byte) => {
       bytes[Int(at) % bytes.size] = byte
@@ -177,7 +208,7 @@ fn damaged(damage: Damage) -> Text {
 
 test "a damaged exam is refused or printed, and never crashes" (damage: Damage) {
   set_time_limit(120s)
-  parsed = exam_parser.parse(damaged(damage)) catch _ { return }
+  parsed = exam_parser.parse(damaged(sample, damage)) catch _ { return }
   var questions = List<search.Versions>()
   for entry in parsed.entries {
     questions.push(search.versions(entry.question, parsed.seed, 1, patience: 100) catch failure {
@@ -188,4 +219,21 @@ test "a damaged exam is refused or printed, and never crashes" (damage: Damage) 
 
   first = paper.collate(questions, 1)[0]
   expect key.text(first, parsed).count("[correct]") == parsed.entries.size
+}
+
+type Position = Int where 0 <= it < 5
+
+test "no edit to one question changes how another is read" (edited: Position, damage: Damage) {
+  // Part 0 has the settings. The heading is left whole, since without it the lines below would
+  // belong to the question above.
+  var parts = sample.split_text("\nquestion ").map(part => Text(part))
+  (name, body) = parts[edited + 1].cut('\n')
+  parts[edited + 1] = "{name}\n{damaged(try body, damage)}"
+
+  before = exam_parser.parse(sample)
+  after = exam_parser.parse(parts.join("\nquestion ")) catch _ { return }
+  expect after.seed == before.seed and after.versions == before.versions
+  for at, entry in before.entries {
+    expect at == edited or after.entries[at].question == entry.question
+  }
 }

@@ -50,6 +50,11 @@ test "a search with no fair draw says whether it tried them all" {
   ) fails NoFairDraw { tally: Tally { tried: 50, has_tried_all: false, .. } }
 }
 
+test "patience counts the useless draws in a row, and not all of them" {
+  made = versions(parse_question(equation), "", 100, patience: 50)
+  expect made.different == 100 and made.tally.tried > 200
+}
+
 test "the correct choice is about as often in each place" {
   var places = [0; 3]
   for made in versions(parse_question(equation), "", 900).variants { places[made.correct()] += 1 }
