@@ -50,6 +50,13 @@ test "a search with no fair draw says whether it tried them all" {
   ) fails NoFairDraw { tally: Tally { tried: 50, has_tried_all: false, .. } }
 }
 
+// Papers that have been handed out have to be reproducible, so these numbers must never change.
+test "a vast range gives the numbers that it always has" {
+  vast = Question { ..squares("1 to 10^40"), name: "vast" }
+  expect prompts(versions(vast, "", 2))
+    == ["2996515466164651664758070815351208221781", "3993167911746701209792461248992022721614"]
+}
+
 test "patience counts the useless draws in a row, and not all of them" {
   made = versions(parse_question(equation), "", 100, patience: 50)
   expect made.different == 100 and made.tally.tried > 200
