@@ -123,7 +123,6 @@ fn combination(pools: [Pool], take index: Nat) -> List<Value> {
 
   var values = List<Value>(), rest = index
   for at, from_pool in pools {
-    invariant is_draw(pools[..at], values)
     invariant every wanted: List<Value> {
       if is_draw(pools, wanted) and number_of(pools, wanted) == (old index).value() {
         same_values(wanted[..at], values) and number_of(pools[at..], wanted[at..]) == rest.value()

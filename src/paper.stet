@@ -35,11 +35,7 @@ pub proof fn letters_differ(a: Size, b: Size) {
   decreases a
 
   if letters(a) == letters(b) {
-    prove letters(a)[letters(a).size - 1] == letters(b)[letters(b).size - 1]
-    if a >= 26 and b >= 26 {
-      prove letters(a / 26 - 1) == letters(a)[..letters(a).size - 1]
-      letters_differ(a / 26 - 1, b / 26 - 1)
-    }
+    if a >= 26 and b >= 26 { letters_differ(a / 26 - 1, b / 26 - 1) }
   }
 }
 
@@ -107,17 +103,8 @@ pub fn collate(take questions: List<Versions>, count: Size) -> List<Paper> {
     and every at in 0..count { result[at].is_version_of(old questions, at + 1) }
 
   var papers = List.filled_by(count, at => Paper { version: at + 1, questions: [] })
-  for done, drawn in take questions {
-    invariant papers.size == count
-      and every v in 0..count { papers[v].is_version_of((old questions)[..done], v + 1) }
-
-    for at, made in take drawn.variants {
-      invariant papers.size == count and every v in 0..count {
-        papers[v].is_version_of((old questions)[..if v < at { done + 1 } else { done }], v + 1)
-      }
-
-      papers[at].questions.push(made)
-    }
+  for drawn in take questions {
+    for at, made in take drawn.variants { papers[at].questions.push(made) }
   }
 
   papers

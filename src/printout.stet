@@ -43,6 +43,5 @@ pub fn pages(
   var texts = List<Text>()
   if with_papers { texts.append(papers.map(one => one.text(of_exam))) }
   if with_keys { texts.append(papers.map(one => key.text(one, of_exam))) }
-  prove are_pages(texts, papers, of_exam, with_papers, with_keys)
   texts
 }

@@ -200,12 +200,7 @@ pub fn survey(asked: Question, seed: Str, size: Int) -> Tally {
   claim if result.has_tried_all { result.tried == deck_size(asked.pools) }
 
   var hunt = Search(asked, seed)
-  while hunt.tally.tried < size and not hunt.tally.has_tried_all {
-    invariant hunt.is_of(asked)
-
-    _ = hunt.try_next(asked)
-  }
-
+  while hunt.tally.tried < size and not hunt.tally.has_tried_all { _ = hunt.try_next(asked) }
   hunt.tally
 }
 

@@ -96,7 +96,6 @@ pub fn work(asked: Question, drawn: [Value], run: Run) -> List<Value> fails Unfa
 
   var values = List<Value>()
   for at, definition in asked.definitions {
-    invariant values.size == at
     invariant every worked: List<Value> {
       if is_worked(asked, drawn, run, worked) { values == worked[..at] }
     }

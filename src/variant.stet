@@ -117,20 +117,15 @@ pub fn Variant.new(asked: Question, drawn: [Value]) -> Variant fails Unfair {
   claim if succeeds { result.is_of(asked) and result.drawn == drawn }
   claim succeeds == is_fair(asked, drawn)
 
-  proof if is_fair(asked, drawn) { fair_has_choice(asked, drawn, :correct) }
   var choices: List<Choice> = [choose(asked, drawn, :correct)]
   proof fair_is_posed(asked, drawn, choices[0])
   prompt = pose(asked, choices[0].values)
   for mistake in 0..asked.mistakes.size {
-    invariant choices.size == mistake + 1
+    // The choices so far are the honest ones for the correct run and the earlier mistakes.
     invariant every choice in choices { is_honest(choice, asked, drawn) }
-    invariant every choice in choices {
-      if choice.run is :mistaken(made) { made < mistake }
-    }
-
+    invariant choices.size == mistake + 1
     invariant every made in 0..mistake { choices[made + 1].run == :mistaken(made) }
 
-    proof if is_fair(asked, drawn) { fair_has_choice(asked, drawn, :mistaken(mistake)) }
     wrong = choose(asked, drawn, :mistaken(mistake))
     prove every other in choices {
       if is_fair(asked, drawn) {

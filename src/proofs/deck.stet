@@ -8,11 +8,6 @@ proof fn is_numbered(pools: [Pool], wanted: [Value]) {
   if pools.size > 0 {
     is_numbered(pools[1..], wanted[1..])
     pool.has_position(pools[0], wanted[0])
-    pool.scaling_keeps_order(
-      number_of(pools[1..], wanted[1..]),
-      deck_size(pools[1..]) - 1,
-      pools[0].size(),
-    )
   }
 }
 
@@ -25,10 +20,4 @@ proof fn number_splits(pools: [Pool], wanted: [Value]) {
 
   is_numbered(pools, wanted)
   pool.has_position(pools[0], wanted[0])
-  big.division_is_unique(
-    number_of(pools, wanted),
-    pools[0].size(),
-    number_of(pools[1..], wanted[1..]),
-    pools[0].position(wanted[0]),
-  )
 }

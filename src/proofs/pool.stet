@@ -1,7 +1,7 @@
 // The algebra of fractions that the claims about a range need.
 part of pool
 
-pub proof fn scaling_keeps_order(a: Int, b: Int, factor: Int) {
+proof fn scaling_keeps_order(a: Int, b: Int, factor: Int) {
   require factor > 0
   claim (a <= b) == (a * factor <= b * factor)
 }
@@ -13,12 +13,6 @@ proof fn same_side(number: Number, top: Int, bottom: Int, other_top: Int, other_
     == (top * other_bottom <= other_top * bottom)
   claim (other_top * number.bottom() <= number.top() * other_bottom)
     == (other_top * bottom <= top * other_bottom)
-
-  scaling_keeps_order(number.top() * other_bottom, other_top * number.bottom(), bottom)
-  scaling_keeps_order(other_top * number.bottom(), number.top() * other_bottom, bottom)
-  scaling_keeps_order(top * other_bottom, other_top * bottom, number.bottom())
-  scaling_keeps_order(other_top * bottom, top * other_bottom, number.bottom())
-  big.multiply_both_sides(other_bottom, number.top() * bottom, top * number.bottom())
 }
 
 // Stepping from `first` stays within `last` for as many steps as there are gaps between them.
@@ -58,17 +52,6 @@ proof fn sum_is_after(range: Range, steps: Int, distance: Number, number: Number
   )
   claim range.is_after(steps, number)
 
-  big.multiply_both_sides(
-    range.spacing.bottom(),
-    number.top() * (range.first.bottom() * distance.bottom()),
-    (range.first.top() * distance.bottom() + distance.top() * range.first.bottom())
-      * number.bottom(),
-  )
-  big.multiply_both_sides(
-    range.first.bottom() * number.bottom(),
-    distance.top() * range.spacing.bottom(),
-    range.spacing.top() * steps * distance.bottom(),
-  )
   scaling_keeps_order(
     number.top() * range.bottom(),
     range.top_after(steps) * number.bottom(),
@@ -88,8 +71,6 @@ proof fn counted_steps_are_within(range: Range, steps: Int, number: Number) {
   claim number.is_at_most(range.last) == (steps < range.count.value())
 
   same_side(number, range.top_after(steps), range.bottom(), range.first.top(), range.first.bottom())
-  same_side(number, range.top_after(steps), range.bottom(), range.last.top(), range.last.bottom())
-  scaling_keeps_order(0, steps, range.spacing.top() * range.first.bottom() * range.first.bottom())
   scaling_keeps_order(
     steps,
     range.count.value() - 1,

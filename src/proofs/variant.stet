@@ -6,10 +6,7 @@ proof fn runs_agree(asked: Question, drawn: [Value], run: Run, a: [Value], b: [V
   claim a[..size] == b[..size]
   decreases size
 
-  if size > 0 {
-    runs_agree(asked, drawn, run, a, b, size - 1)
-    prove a[size - 1] == b[size - 1]
-  }
+  if size > 0 { runs_agree(asked, drawn, run, a, b, size - 1) }
 }
 
 proof fn honest_choice_is_unique(asked: Question, drawn: [Value], a: Choice, b: Choice) {
@@ -17,15 +14,11 @@ proof fn honest_choice_is_unique(asked: Question, drawn: [Value], a: Choice, b: 
   claim a == b
 
   runs_agree(asked, drawn, a.run, a.values, b.values, a.values.size)
-  prove a.values == b.values
-  prove a.reveals == b.reveals
 }
 
 proof fn has_honest_choice(made: Variant, asked: Question, choice: Choice) {
   require made.is_of(asked), is_honest(choice, asked, made.drawn)
   claim made.choices.has(choice)
-
-  prove any other in made.choices { other.run == choice.run }
 
   if made.choices.first_where(other => other.run == choice.run) is some(other) {
     honest_choice_is_unique(asked, made.drawn, choice, other)
@@ -35,11 +28,6 @@ proof fn has_honest_choice(made: Variant, asked: Question, choice: Choice) {
 proof fn accepted_is_fair(made: Variant, asked: Question, drawn: [Value]) {
   require made.drawn == drawn, made.is_of(asked)
   claim is_fair(asked, drawn)
-}
-
-proof fn fair_has_choice(asked: Question, drawn: [Value], run: Run) {
-  require is_fair(asked, drawn), if run is :mistaken(mistake) { mistake < asked.mistakes.size }
-  claim any choice: Choice { choice.run == run and is_honest(choice, asked, drawn) }
 }
 
 proof fn fair_is_posed(asked: Question, drawn: [Value], correct: Choice) {
