@@ -58,6 +58,8 @@ Numbers:
 - `-a^2` is `-(a^2)`, `mod` has the sign of its divisor, and `0^0` has no value.
 - A result with more than 10,000 digits above or below the line has no value, so that a mistake such
   as `9^9^9` can't exhaust memory. A formula can nest about 200 deep.
+- A draw is passed over if `to N places` would round a number in an `ask`. To show a rounded number
+  on purpose, write `round(x, N)`.
 - In the key's working, a long fraction is cut short with "…". On a paper, nothing is.
 
 The file:

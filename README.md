@@ -109,22 +109,59 @@ The last two can follow the others, as in `{x to 1 place with sign}`.
 
 ## What's proved, and what's only tested
 
-Proved, for any question as it has been read, and every version that's made of it:
+The proofs begin with the exam as it has been read, and end at standard output. They're about runs
+that finish without a crash, and that there's no crash is only tested.
+
+**Proved of every version of every question:**
 
 - It has exactly one correct choice, one choice for each mistake, and no others.
-- Each choice is the answer that's reached by following the steps with just that mistake, or with none.
+- Its drawn values are ones that the `draw` lines allow: from the list, or between a range's ends and
+  a whole number of steps from its start.
+- Its wording is filled in from the same values that its correct choice was worked from, and no
+  `to N places` in that wording loses a digit. A `round` that you write there is up to you.
+- Each choice is the answer that's reached by following the steps with just its own mistake, or with
+  none. A wrong choice has that mistake's `reveals`, filled in with that student's values.
 - The correct solution meets every condition, and each mistaken one meets those for every choice.
 - No two choices are equal in value, or look the same. The program checks this on each draw, and
-  what's proved is that a draw which fails the check is never used. Working out the value and the
-  look of a choice is only tested.
-- With the same seed and number of versions, it gets the same numbers and choices whatever the other
-  questions are. That editing their text doesn't change how it's read is only tested.
-- Adding, subtracting, multiplying, dividing and comparing two numbers are exact. The common factor
-  that's canceled from a fraction is checked on every call.
+  what's proved is that a draw which fails the check is never used.
 
-Only tested: reading the file, evaluating formulas (with powers, roots and rounding), keeping draws
-within their ranges, finding a fair draw when there is one, putting numbers into text, and laying out
-the papers and the key. One test sits 150 printed papers from their wording alone, and marks them
-against the printed keys.
+**Proved of the search:**
+
+- A draw is accepted exactly when it's fair.
+- A search that ends having tried every draw has missed no combination that the `draw` lines allow.
+  So if it found nothing, no draw is fair, and if it found too few, there are no more different ones.
+  Otherwise it gives up only after 200,000 draws or more.
+- Versions differ in wording or in the correct answer, until the fair draws that were found run out.
+- With the same seed and number of versions, a question gets the same numbers and choices whatever
+  the other questions are.
+
+**Proved of what `print`, `papers` and `key` write:**
+
+- The papers come in order and then the keys, with nothing else. Version n's paper has version n of
+  each question, in the file's order, with each choice's text after its letter.
+- Its key has the same code, and the same choices under the same letters. Each is marked as correct
+  or with its own mistake's name, followed by what it reveals, and the `Answers:` line has the letter
+  of each correct choice. No two choices of a question share a letter.
+- The compiler checks that the commands use neither the clock, the system's random numbers nor the
+  environment.
+
+Adding, subtracting, multiplying, dividing and comparing two numbers are also proved exact. The
+common factor that's canceled from a fraction is checked on every call.
+
+**Only tested.** The proofs take the first four on trust, so a bug there could make a paper wrong.
+
+- Reading the file and the options, and that editing one question doesn't change how another is read.
+- Evaluating formulas, with their powers, roots and rounding, and keeping fractions in lowest terms.
+- Putting values into text.
+- Working out a choice's look and its value, both exact and as it's rounded.
+- The lines of working in the key, a paper's instructions, and how its code is worked out.
+- The wording of errors and warnings, what `check` prints, and noticing that a question's wording
+  doesn't settle its answer.
+- That draws and shuffles are even, that more versions leave the earlier ones alone, and that a new
+  build prints the same papers as an old one.
+
+One test writes small exams at random, and compares their papers and keys with what a separate model
+gets by trying every draw. Another sits 150 papers of the sample from their wording alone, and marks
+them against the printed keys. Operators and functions are compared with floats on small numbers.
 
 Nothing can check that your solution is right, or that a `compare` line says what the answer means.
