@@ -72,3 +72,21 @@ test "an answer with several values has to say how choices are compared" {
   expect complaint(`{area}`, `{area}/{w}`) == "7: {several_values}"
   expect complaint(`{area}`, `{area}/{w}` + "\ncompare area / w") == "nothing"
 }
+
+const tiles = `
+  question tiles
+  draw w from 3 to 9
+  draw rate from 2 to 9
+  step area = w * w
+    mistake doubled = 2 * w
+      reveals Doubled the side.
+  let cost = area * rate + 20
+  ask A square floor of side {w} costs {cost} to tile. What's that per square meter?
+  step each = cost / area
+  answer {each to 2 places}
+  `
+
+test "a mistake can't change a number that the question gives" {
+  expect parse(tiles.lines()) fails BadLine { offset: 6, .. }
+  expect parse(tiles.replace("area * rate", "w * w * rate").lines()).name == "tiles"
+}
