@@ -1,0 +1,60 @@
+// Writes one question in many ways, and looks for harm in what a student would be given. These
+// tests say nothing about how the program avoids it.
+import ./helpers { numbers }
+import ./question_parser
+import ./variant { Variant }
+
+// Returns none if the question is refused, or if the draw isn't fair.
+fn accepted(text: Str, drawn: [Int]) -> Variant? {
+  Variant(question_parser.parse(text.lines()), numbers(drawn)) catch _ { none }
+}
+
+// Each name's value when `a` is 5 and no mistake is made.
+table Origin | value: Int | is_changed: Bool {
+  a          | 5          | false
+  safe       | 6          | false
+  slipped    | 10         | true
+  later      | 11         | true
+  renamed    | 11         | true
+}
+
+test "every student works from the number that the question gives" {
+  origin = each(Origin.all)
+  shown = each(`{given}`, `{2 * given - given}`)
+  (steps, reveals, answer) = each(
+    ("step x = given", "R", "x"),
+    ("let kept = given\nstep x = kept", "R", "x"),
+    ("step x = 0\nmistake m = given", `{x}`, "x"),
+    ("step x = 0", `{given}`, "x"),
+    ("step x = 0", "R", "given"),
+  )
+
+  made = accepted(
+    """
+      question q
+      draw a from 5
+      step safe = a + 1
+      step slipped = 2 * a
+        mistake m = 3 * a
+      step later = slipped + 1
+      let renamed = later
+      let given = 1000 * {origin.name}
+      ask {shown}
+      {steps}
+      step last = 0
+        mistake m = 0.5
+          reveals {reveals}
+      answer \{{answer} + last}
+      """,
+    [5],
+  )
+
+  given = 1000 * origin.value
+  if made is some(version) {
+    wrong = version.choices[1]
+    expect version.prompt == ["{given}"]
+    expect wrong.text == "{given}.5" or wrong.reveals == ["{given}"]
+  } else {
+    expect origin.is_changed
+  }
+}
