@@ -51,6 +51,9 @@ Mistakes:
 - A question needs at least one mistake, and each mistake needs a `reveals`, in just one place.
 - A mistake gives the same kind of value as its step, and can't use that step's own name.
 - A `reveals` is filled in with the values of the student who made the mistake.
+- A `let` that the question shows is refused if a mistake could change it and the solution, a
+  `reveals` or the answer uses it. A `step` that the question shows, as a hint might, is still the
+  student's own work, and a mistake can change it.
 - For a wrong choice, the key shows only the steps that the mistake changes or upsets.
 
 Numbers:

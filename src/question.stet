@@ -42,3 +42,29 @@ pub data Answer {
   compared_offset: Offset,
   compared_rounded: List<Expr>?,  // The same from the rounded numbers, if the answer shows any.
 }
+
+// Returns every formula that can give the definition its value, on one run or another.
+pub fn Definition.formulas(self) -> List<Formula> {
+  match @source {
+    :drawn(_) => []
+    :given(given) => [given]
+    :step(step) => step.slips.map(slip => slip.formula) + [step.correct]
+  }
+}
+
+// Returns the positions of the definitions that are sources, or are worked out from one.
+pub fn downstream(definitions: [Definition], is_source: fn(Definition) -> Bool) -> Set<Size> {
+  var found = Set<Size>()
+  for at, definition in definitions {
+    if is_source(definition) or definition.formulas().any(used => used.uses_any(found)) {
+      found.add(at)
+    }
+  }
+
+  found
+}
+
+// Returns the positions of the definitions whose values a mistake can change.
+pub fn changeable(definitions: [Definition]) -> Set<Size> {
+  downstream(definitions, definition => definition.source is :step(step) and step.slips.size > 0)
+}

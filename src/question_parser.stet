@@ -1,6 +1,8 @@
 // Reads the lines of one question.
 import ./pool { Pool }
-import ./question { Answer, Condition, Definition, Mistake, Offset, Passage, Question, Slip, Step }
+import ./question {
+  Answer, Condition, Definition, Mistake, Offset, Passage, Question, Slip, Step, changeable,
+}
 import ./reader { Binding, Formula, Kind, Names, Problem, Reader, problem }
 import ./wording { Wording }
 
@@ -211,6 +213,8 @@ fn Draft.finish(take self, take name: Text) -> Question fails BadLine {
     }
   }
 
+  @check_givens(passage)
+
   // Only the author knows whether 2 and 4 make 2/4, which equals 1/2, or a point, or a pair of
   // roots.
   shown = passage.wording.blanks().map(blank => blank.formula)
@@ -241,6 +245,37 @@ fn Draft.finish(take self, take name: Text) -> Question fails BadLine {
     prompt: @prompt,
     answer,
   }
+}
+
+// A student reads a given number off the paper, so her mistake mustn't change it. That does no harm
+// if nothing but the question uses it.
+fn Draft.check_givens(self, answer: Passage) fails BadLine {
+  explanations = @mistakes.flat_map(mistake => mistake.reveals)
+  given = names_in(formulas_in(@prompt))
+  used = names_in(
+    @definitions.flat_map(definition => definition.formulas())
+      + formulas_in(explanations + [answer])
+  )
+
+  for position in changeable(@definitions) {
+    definition = @definitions[position]
+    if definition.source is :given(_) and given.has(position) and used.has(position) {
+      fail BadLine {
+        offset: definition.offset,
+        message: "the question gives `{definition.name}`, but a mistake above would change it: "
+          + "work it out from the drawn values, and not from a step",
+      }
+    }
+  }
+}
+
+fn formulas_in(passages: [Passage]) -> List<Formula> {
+  passages.flat_map(passage => passage.wording.blanks().map(blank => blank.formula))
+}
+
+// Returns the positions of the names that the formulas use.
+fn names_in(formulas: [Formula]) -> Set<Size> {
+  Set.of(formulas.flat_map(used => used.mentions.map(mention => mention.position)))
 }
 
 const several_values: Text =

@@ -89,4 +89,5 @@ const tiles = `
 test "a mistake can't change a number that the question gives" {
   expect parse(tiles.lines()) fails BadLine { offset: 6, .. }
   expect parse(tiles.replace("area * rate", "w * w * rate").lines()).name == "tiles"
+  expect parse(tiles.replace("cost / area", "rate + 20 / area").lines()).name == "tiles"
 }

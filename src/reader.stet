@@ -24,6 +24,10 @@ pub data Mention { start: Size, end: Size, position: Size }
 
 pub data Formula { expr: Expr, kind: Kind, source: Text, mentions: List<Mention> }
 
+pub fn Formula.uses_any(self, positions: Set<Size>) -> Bool {
+  @mentions.any(mention => positions.has(mention.position))
+}
+
 data Typed { expr: Expr, kind: Kind }
 
 pub type Reader { input: scan.Scanner, names: read Names, mentions: List<Mention> = [] }
