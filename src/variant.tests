@@ -97,6 +97,12 @@ test "choices that are equal as they're printed are unfair, though their exact v
   expect with_one_mistake("1", "9.96", scientific) fails same_once_rounded
 }
 
+test "rounding counts even if the answer has just one value" {
+  // "30°" and "390°".
+  angle = `{x to 0 places}°` + "\ncompare mod(x, 360)"
+  expect with_one_mistake("30.1", "390.2", angle) fails same_once_rounded
+}
+
 test "choices aren't equal once rounded if a student can see that they differ" {
   exact_too = `{x} (about {x to 0 places})` + "\ncompare x"
   expect texts(with_one_mistake("1.1", "1.2", exact_too)) == ["1.1 (about 1)", "1.2 (about 1)"]
