@@ -40,9 +40,10 @@ Choices:
 - Text is compared as it's written, except that text which spells a number, such as "1/2" or
   "1½", has that number's value. Text with a comma, a unit or a % sign isn't read as a number.
 - An answer with more than one value in braces is refused unless it has a `compare` line.
-- If such an answer rounds a value, choices are also compared as they're printed, so "1.0 or 2.0"
-  equals "2.0 or 1.0" whatever was rounded away. For that, the `compare` line has to use the same
-  name or formula as the braces do, and not a step that's worked out from it.
+- If an answer rounds a value, choices are also compared as they're printed, so "1.0 or 2.0" equals
+  "2.0 or 1.0" whatever was rounded away. Its `compare` line is then refused unless it's built from
+  the formulas in the braces and from values that no mistake changes. An answer rounds if it has
+  `to N places`, or shows what `round` or `sqrt(x, N)` had a hand in. `floor` and `ceil` don't count.
 - There's a warning if two fair draws have the same wording and different correct answers. It isn't
   an error, since "Which of these is a multiple of 7?" is a fair question. Printing looks for this
   among the first 1,000 draws and `check` among the first 10,000, so a rare case can be missed.

@@ -85,7 +85,7 @@ In a question:
 | `require a < b` | A condition on the drawn values or the correct solution. |
 | `require x > 0 in every choice` | A condition that each mistaken solution has to meet too. |
 | `answer TEXT` | How every choice is printed. |
-| `compare x, y` | What an answer with several values is worth: `compare x, y` for a point, `compare top / bottom` for a fraction, or `compare min(p, q), max(p, q)` for two roots. Two choices are equal in value if all of these are. |
+| `compare x, y` | What an answer with several values is worth: `compare x, y` for a point, `compare top / bottom` for a fraction, or `compare min(p, q), max(p, q)` for two roots. Two choices are equal in value if all of these are. If the answer rounds, build them from the formulas in its braces. |
 
 **Formulas** have `+ - * / ^`, `= != < <= > >=` (as in `1 < x <= 9`), `and`, `or`, `not`,
 `if … then … else …`, text in quotes, and `abs`, `floor`, `ceil`, `round`, `sqrt`, `min`, `max`,

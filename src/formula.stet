@@ -148,9 +148,37 @@ pub fn Expr.holds(self, values: [Value]) -> Bool fails Undefined {
   truth
 }
 
-// Returns the formula with each of these parts rounded to its number of places.
-pub fn Expr.rounding(self, parts: [(Expr, Size)]) -> Expr {
-  if parts.first_where(((part, _)) => part == self) is some((_, count)) {
+fn Expr.operands(self) -> List<Expr> {
+  match self {
+    :literal(_) | :name(_) => []
+    :negation(operand) | :opposite(operand) => [operand]
+    :power(base, exponent) => [base, exponent]
+    :arithmetic(first, rest) => rest.map(((_, operand)) => operand) + [first]
+    :comparison(first, rest) => rest.map(((_, operand)) => operand) + [first]
+    :all_of(operands) | :any_of(operands) | :call(_, operands) => operands
+    :conditional(condition, if_true, if_false) => [condition, if_true, if_false]
+  }
+}
+
+pub fn Expr.calls_for_rounding(self) -> Bool {
+  self is :call(:round, _) | :call(:sqrt, [_, _])
+    or @operands().any(operand => operand.calls_for_rounding())
+}
+
+// A formula that a reader is shown, and the places that it's rounded to, or none if it's exact.
+pub data Part { expr: Expr, places: Size? }
+
+// Returns the positions of the names that the formula uses outside of these parts.
+pub fn Expr.names_outside(self, parts: [Part]) -> List<Size> {
+  if parts.any(part => part.expr == self) { return [] }
+  if self is :name(position) { return [position] }
+  @operands().flat_map(operand => operand.names_outside(parts))
+}
+
+// Returns the formula with each of these parts as it's shown.
+pub fn Expr.rounding(self, parts: [Part]) -> Expr {
+  if parts.first_where(part => part.expr == self) is some(part) {
+    count = part.places else return self
     return :call(:round, [self, :literal(:number(Number.of_int(count)))])
   }
 

@@ -1,7 +1,9 @@
 // Reads the lines of one question.
+import ./formula { Expr }
 import ./pool { Pool }
 import ./question {
   Answer, Condition, Definition, Mistake, Offset, Passage, Question, Slip, Step, changeable,
+  downstream,
 }
 import ./reader { Binding, Formula, Kind, Names, Problem, Reader, problem }
 import ./wording { Wording }
@@ -223,18 +225,8 @@ fn Draft.finish(take self, take name: Text) -> Question fails BadLine {
   }
 
   (compared_offset, compared) = @compared else (passage.offset, shown)
-  rounded = passage.wording.rounded_parts()
-  answer = Answer {
-    passage,
-    compared,
-    compared_offset,
-    // With one value, two choices that are equal once rounded also look the same.
-    compared_rounded: if shown.size > 1 and not rounded.is_empty() {
-      compared.map(part => part.expr.rounding(rounded))
-    } else {
-      none
-    },
-  }
+  compared_rounded = @as_printed(compared, compared_offset, passage.wording)
+  answer = Answer { passage, compared, compared_offset, compared_rounded }
 
   Question {
     name,
@@ -245,6 +237,39 @@ fn Draft.finish(take self, take name: Text) -> Question fails BadLine {
     prompt: @prompt,
     answer,
   }
+}
+
+// Returns what the answer is worth by the numbers that it prints, or none if it rounds none. If
+// `compare` could see past those numbers, it might tell apart two choices that a student can't.
+fn Draft.as_printed(self, compared: [Formula], offset: Offset, answer: Wording) -> List<Expr>?
+    fails BadLine {
+  rounded = downstream(@definitions, definition => {
+    definition.formulas().any(used => used.expr.calls_for_rounding())
+  })
+
+  is_rounding = answer.blanks().any(blank => {
+    blank.notation is :places(_)
+      or blank.formula.expr.calls_for_rounding()
+      or blank.formula.uses_any(rounded)
+  })
+
+  if not is_rounding { return none }
+
+  // A value that's the same in every choice can't tell two of them apart.
+  parts = answer.parts()
+  differing = changeable(@definitions)
+  for position in compared.flat_map(used => used.expr.names_outside(parts)) {
+    if differing.has(position) {
+      fail BadLine {
+        offset,
+        message: "the answer shows a rounded number, so `compare` can't use "
+          + "`{@definitions[position].name}` here: build it from the formulas in the answer's "
+          + "braces, each written the same way, and in brackets if it has an operator",
+      }
+    }
+  }
+
+  compared.map(used => used.expr.rounding(parts))
 }
 
 // A student reads a given number off the paper, so her mistake mustn't change it. That does no harm

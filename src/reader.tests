@@ -1,4 +1,4 @@
-import ./formula { Undefined }
+import ./formula { Part, Undefined }
 
 const names: Names = Map.of_pairs([
   ("a", Binding { position: 0, kind: :number }),
@@ -112,8 +112,25 @@ test "no operator or function gives more than 10,000 digits" {
 
 test "a part is rounded wherever it stands in a formula" {
   source = "if not -X < X^X or X = 0 and X > 0 then X * max(1, X) else X"
-  rounded = parse(source.replace("X", "(a / 7)")).expr.rounding([(parse("a / 7").expr, 2)])
+  part = Part { expr: parse("a / 7").expr, places: 2 }
+  rounded = parse(source.replace("X", "(a / 7)")).expr.rounding([part])
   expect rounded == parse(source.replace("X", "round(a / 7, 2)")).expr
+}
+
+test "a part that's shown exactly has nothing rounded inside it" {
+  parts = [
+    Part { expr: parse("a").expr, places: 1 },
+    Part { expr: parse("7 / a").expr, places: none },
+  ]
+  expect parse("a * (7 / a)").expr.rounding(parts) == parse("round(a, 1) * (7 / a)").expr
+}
+
+test "a name or a call of `round` is found wherever it stands in a formula" {
+  source = "if not -X < X^X or X = 0 and X > 0 then X * max(1, X) + X else X"
+  expect parse(source.replace("X", "a")).expr.names_outside([]).size == source.count("X")
+  expect parse(source.replace("X", "a")).expr.calls_for_rounding() == false
+  expect parse(each("1 + round(a)", "-sqrt(a, 1)")).expr.calls_for_rounding()
+  expect not parse("sqrt(a) + floor(a)").expr.calls_for_rounding()
 }
 
 test "a formula keeps its source, and where it uses names" {

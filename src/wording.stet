@@ -1,5 +1,5 @@
 // Text with formulas in braces, as in "Solve {a}x {b with sign} = {c}."
-import ./formula { Expr, Value, max_digits }
+import ./formula { Part, Value, max_digits }
 import ./number { Number }
 import ./reader { Formula, Names, Reader, problem }
 
@@ -81,20 +81,14 @@ pub fn Wording.blanks(self) -> List<Blank> {
   @pieces.filter_map(piece => if piece is :blank(blank) { blank } else { none })
 }
 
-// Returns each formula that a reader only sees rounded, with the most places that it's shown to.
-pub fn Wording.rounded_parts(self) -> List<(Expr, Size)> {
-  blanks = @blanks()
-  var parts = List<(Expr, Size)>()
-  for blank in blanks {
-    :places(places) = blank.notation else continue
-    is_shown_better = blanks.any(
-      other => other.formula.expr == blank.formula.expr
-        and if other.notation is :places(more) { more > places } else { true }
-    )
-    if not is_shown_better { parts.push((blank.formula.expr, places)) }
-  }
-
-  parts
+// Returns the formulas in braces. One that's shown twice comes first in its more exact form.
+pub fn Wording.parts(self) -> List<Part> {
+  @blanks()
+    .map(blank => Part {
+      expr: blank.formula.expr,
+      places: if blank.notation is :places(places) { places } else { none },
+    })
+    .sorted_by(part => (part.places is not none, -(part.places else 0)))
 }
 
 pub fn Wording.fill(self, values: [Value]) -> Text {
