@@ -67,3 +67,19 @@ test "the correct choice is about as often in each place" {
   for made in versions(parse_question(equation), "", 900).variants { places[made.correct()] += 1 }
   expect places.all(count => 250 < count < 350)
 }
+
+test "one question with its factors in the other order isn't another version" {
+  factoring = parse_question(`
+    question factor
+      draw p from 1, 3
+      draw q from 1, 3
+      ask Factor x² + {p + q}x + {p * q}.
+      step a = p
+        mistake negated = -p
+          reveals R
+      answer (x {a with sign})(x {q with sign})
+      compare min(a, q), max(a, q)
+    `)
+  made = versions(factoring, "", 4)
+  expect made.different == 3 and Set.of(prompts(made)[..3]).size == 3
+}
