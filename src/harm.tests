@@ -1,7 +1,8 @@
 // Writes one question in many ways, and looks for harm in what a student would be given. These
 // tests say nothing about how the program avoids it.
-import ./helpers { numbers }
+import ./helpers { numbers, parse_question }
 import ./question_parser
+import ./search
 import ./variant { Variant }
 
 // Returns none if the question is refused, or if the draw isn't fair.
@@ -100,4 +101,38 @@ test "two roots are never printed in both orders, however they're rounded and co
   } else {
     expect compared != plain or 195 < hundredths < 205
   }
+}
+
+type Highest = Int where 2 <= it <= 5
+type Order = as_drawn | sorted | rounded | rounded_and_noisy
+
+test "each wording with just one answer is used once before any is used again" (
+  seed: Text,
+  highest: Highest,
+  order: Order,
+) {
+  (noise, answer) = match order {
+    :as_drawn => ("0", `{x} and {q}`)
+    :sorted => ("0", `{min(x, q)} and {max(x, q)}`)
+    :rounded => ("0", `{x to 1 place} and {q to 1 place}`)
+    :rounded_and_noisy => ("0, 0.01", `{x to 1 place} and {q to 1 place}`)
+  }
+
+  asked = parse_question("""
+    question roots
+      draw p from 1 to {highest}
+      draw q from 1 to {highest}
+      draw noise from {noise}
+      ask Which two numbers have the sum \{p + q} and the product \{p * q}?
+      step x = p + noise
+        mistake negated = -p
+          reveals R
+      answer {answer}
+      compare min(x, q), max(x, q)
+    """)
+
+  pairs = highest * (highest + 1) / 2
+  made = search.versions(asked, seed, pairs + 1)
+  expect Set.of(made.variants[..pairs].map(version => version.prompt)).size == pairs
+  expect made.different == pairs
 }
