@@ -26,8 +26,9 @@
 Drawing:
 - Each combination of drawn values is equally likely, so a range can't depend on another name.
 - A search gives up after 200,000 useless draws in a row, and says that it didn't try them all.
-- Versions differ in wording or in the correct answer, as far as there are fair draws. A question
-  with no `draw` is the same in every version, apart from the order of its choices, with no warning.
+- Versions differ in wording or in the value of the correct answer, as far as there are fair draws.
+  A question with no `draw` is the same in every version, apart from the order of its choices, with
+  no warning.
 - Asking for more versions doesn't change the earlier ones.
 - Choices are shuffled for each version, and questions aren't. After Z, the letters go on with AA.
 - Editing a question's ranges, conditions or mistakes may change its own numbers.

@@ -131,7 +131,8 @@ that finish without a crash, and that there's no crash is only tested.
 - A search that ends having tried every draw has missed no combination that the `draw` lines allow.
   So if it found nothing, no draw is fair, and if it found too few, there are no more different ones.
   Otherwise it gives up only after 200,000 draws or more.
-- Versions differ in wording or in the correct answer, until the fair draws that were found run out.
+- Versions differ in wording or in the value of the correct answer, until the fair draws that were
+  found run out.
 - With the same seed and number of versions, a question gets the same numbers and choices whatever
   the other questions are.
 

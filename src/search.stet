@@ -112,7 +112,7 @@ fn Search.try_next(edit self, asked: Question) -> Variant? {
   correct = found.choices[found.correct()]
   @note_ambiguity(found.prompt, correct)
   proof knowing_more(asked, @seen.keys(), found.gist())
-  is_new = @seen.add((found.prompt, correct.text))
+  is_new = @seen.add((found.prompt, correct.printed_worth()))
   proof known_adds_nothing(asked, found, @seen.keys())
   if is_new { return found }
   @tally.repeated += 1

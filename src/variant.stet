@@ -18,6 +18,8 @@ pub data Choice {
   reveals: List<Text>,
 }
 
+pub fn Choice.printed_worth(self) -> List<Value> { @rounded_worth else @worth }
+
 pub spec fn equal_in_value(a: Choice, b: Choice) -> Bool {
   same_values(a.worth, b.worth)
     or (a.rounded_worth is some(x) and b.rounded_worth is some(y) and same_values(x, y))
@@ -91,16 +93,17 @@ pub spec fn Variant.is_of(self, asked: Question) -> Bool {
     }
 }
 
-// A version's wording and correct answer. Two versions with the same ones are the same question.
-pub type Gist = (List<Text>, Text)
+// A version's wording, and what its correct answer is worth however it's written. Two versions with
+// the same ones are the same question.
+pub type Gist = (List<Text>, List<Value>)
 
 pub spec fn Variant.gist(self) -> Gist {
   (
     @prompt,
     if @choices.first_where(choice => choice.run == :correct) is some(correct) {
-      correct.text
+      correct.printed_worth()
     } else {
-      ""
+      []
     },
   )
 }
@@ -274,7 +277,7 @@ pub fn Variant.shuffle(edit self, edit rng: random.Rng) {
 pub fn Variant.correct(self) -> Size {
   claim never panics
   claim result < @choices.size and @choices[result].run == :correct
-  claim @gist() == (@prompt, @choices[result].text)
+  claim @gist() == (@prompt, @choices[result].printed_worth())
 
   @choices.find_where(choice => choice.run == :correct) else panic("one choice is correct")
 }
