@@ -83,6 +83,17 @@ test "equal values that are printed differently are unfair" {
   expect texts(with_one_mistake("2", "3", pair + "x, 5 - x")) == ["2 and 3", "3 and 2"]
 }
 
+test "a number in quotes keeps its value beside a unit, or with commas or a percent sign" {
+  (correct, mistaken) = each(
+    ("1,000", "1000"),
+    ("50%", "0.5"),
+    ("0.5 m", "1/2 m"),
+    ("$5", "$5.00"),
+    ("1¹\u{2044}₂", "3/2"),
+  )
+  expect with_one_mistake("\"{correct}\"", "\"{mistaken}\"", `{x}`) fails same_value_as_correct
+}
+
 const same_once_rounded = Unfair { run: :mistaken(0), flaw: :same_once_rounded(:correct) }
 
 test "choices that are equal as they're printed are unfair, though their exact values differ" {
