@@ -136,3 +136,65 @@ test "each wording with just one answer is used once before any is used again" (
   expect Set.of(made.variants[..pairs].map(version => version.prompt)).size == pairs
   expect made.different == pairs
 }
+
+type Spelling = decimal | padded | with_commas | fraction | mixed | one_character | raised | percent
+type Sign = plain | plus | hyphen | minus
+data Amount { is_large: Bool, units: Units, quarters: Quarters, sign: Sign, spelling: Spelling }
+type Units = Int where 1 <= it <= 2
+type Quarters = Int where 1 <= it <= 3
+
+fn Amount.whole(self) -> Int {
+  if @is_large { 1_000_000 * @units } else { @units }
+}
+
+fn Amount.size(self) -> Int { 4 * @whole() + @quarters }
+
+fn Amount.value(self) -> Int {
+  if @sign is :hyphen | :minus { -@size() } else { @size() }
+}
+
+fn Amount.text(self) -> Text {
+  (whole, hundredths) = (@whole(), 25 * @quarters)
+  digits = match @spelling {
+    :decimal => "{whole}.{hundredths}"
+    :padded => "{whole}.{hundredths}00"
+    :with_commas => "{whole.with_commas()}.{hundredths}"
+    :fraction => "{@size()}/4"
+    :mixed => "{whole.with_commas()} {@quarters}/4"
+    :one_character => "{whole}{["¼", "½", "¾"][@quarters - 1]}"
+    :raised => "{whole}{["¹", "²", "³"][@quarters - 1]}\u{2044}₄"
+    :percent => "{(25 * @size()).with_commas()}%"
+  }
+
+  ["", "+", "-", "−"][Int(@sign)] + digits
+}
+
+table Setting | before: Str | after: Str {
+  bare        | ""          | ""
+  unit        | ""          | " m²"
+  money       | "$"         | ""
+  equation    | "x₁ = "     | "."
+}
+
+test "two amounts in quotes are refused just when they're equal, however they're spelled" (
+  first: Amount,
+  other: Amount,
+  setting: Setting,
+) {
+  second = each(other, Amount { ..first, spelling: other.spelling, sign: other.sign })
+  made = accepted(
+    """
+      question q
+      ask ?
+      step x = "{setting.before}{first.text()}{setting.after}"
+        mistake m = "{setting.before}{second.text()}{setting.after}"
+          reveals R
+      answer \{x}
+      """,
+    [],
+  )
+
+  // "1 1/4" and "11/4" are refused for their look.
+  if first.text().replace(" ", "") == second.text().replace(" ", "") { return }
+  expect (made is none) == (first.value() == second.value())
+}
