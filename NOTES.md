@@ -38,8 +38,9 @@ Choices:
 - Two choices look the same if they differ only in spacing, invisible characters, Unicode
   compatibility forms, or common lookalikes such as - and −, I and l, or Latin and Cyrillic A.
   Case counts as a difference.
-- Text is compared as it's written, except that text which spells a number, such as "1/2" or
-  "1½", has that number's value. Text with a comma, a unit or a % sign isn't read as a number.
+- Text in quotes is compared as it's written, unless it has just one number, at its start or after a
+  currency sign or a sign such as = or <. That number counts by its value, so "1/2 m" equals
+  "0.50 m", "50%" equals "½", and "1,000" equals "1000". So do "3/4 time" and "6/8 time".
 - An answer with more than one value in braces is refused unless it has a `compare` line.
 - If an answer rounds a value, choices are also compared as they're printed, so "1.0 or 2.0" equals
   "2.0 or 1.0" whatever was rounded away. Its `compare` line is then refused unless it's built from

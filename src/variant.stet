@@ -4,7 +4,7 @@ part proofs/variant
 import random
 import ./formula { Value, same_values }
 import ./looks { look }
-import ./numeral { spelled_number }
+import ./numeral { with_plain_number }
 import ./question { Answer, Passage, Question }
 import ./solution { Run, Unfair, is_worked, meets_conditions, undefined, work }
 
@@ -181,11 +181,7 @@ fn rounded_worth_of(answer: Answer, values: [Value]) -> List<Value>? {
 
 // A number in quotes is still a number to a student, so "1/2" equals "0.5".
 fn as_compared(take value: Value) -> Value {
-  if value is :text(text) and spelled_number(text) is some(number) {
-    :number(number)
-  } else {
-    value
-  }
+  if value is :text(text) { :text(with_plain_number(text)) } else { value }
 }
 
 fn fill(passage: Passage, run: Run, values: [Value]) -> Text {
