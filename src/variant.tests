@@ -65,6 +65,20 @@ test "different values that are printed alike are unfair" {
   expect texts(with_one_mistake("1/3", "0.33", `{x to 3 places}`)) == ["0.333", "0.330"]
 }
 
+test "choices that differ only by a lookalike are unfair" {
+  (correct, mistaken) = each(
+    ("30\u{b0}", "30\u{ba}"),
+    ("5\u{2033}", "5\u{201d}"),
+    ("2:3", "2\u{2236}3"),
+    ("type O", "type 0"),
+    ("\u{eb}", "\u{451}"),
+  )
+  expect with_one_mistake("\"{correct}\"", "\"{mistaken}\"", `{x}`) fails Unfair {
+    flaw: :same_look(_) | :same_value(_),
+    ..,
+  }
+}
+
 test "equal values that are printed differently are unfair" {
   expect with_one_mistake(`"1/2"`, `"0.50"`, `{x}`) fails same_value_as_correct
   expect with_one_mistake(`"1½"`, `"3/2"`, `{x}`) fails same_value_as_correct
