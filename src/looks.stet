@@ -59,6 +59,37 @@ test "each common lookalike is taken for its twin" {
     == look("aeopcyxsij")
 }
 
+// What a teacher might type for each sign, from another keyboard or a word processor.
+const typed_for: List<List<Text>> = [
+  ["\u{b0}", "\u{ba}", "\u{2da}", "\u{2070}", "\u{1d52}"],
+  ["'", "\u{b4}", "`", "\u{2b9}", "\u{2bc}", "\u{2032}"],
+  ["\"", "''", "\u{2033}", "\u{201d}", "\u{2019}\u{2019}", "\u{ff02}"],
+  [":", "\u{2236}", "\u{a789}"],
+  ["~", "\u{223c}"],
+  ["^", "\u{2c6}"],
+  ["\\", "\u{2216}"],
+  ["x", "\u{445}", "\u{2715}", "\u{2a2f}"],
+  ["\u{2264}", "\u{2a7d}"],
+  ["\u{2265}", "\u{2a7e}"],
+  ["\u{3a3}", "\u{2211}"],
+  ["\u{3a0}", "\u{220f}", "\u{41f}"],
+  ["\u{d8}", "\u{2205}", "\u{2300}"],
+  ["0", "O", "\u{39f}", "\u{41e}"],
+  ["1", "l", "I", "\u{399}", "\u{406}"],
+  ["A", "\u{391}", "\u{410}"],
+  ["e", "\u{435}"],
+  ["i", "\u{456}"],
+  ["o", "\u{3bf}", "\u{43e}"],
+  ["", " ", "\u{2800}", "\u{3164}"],
+]
+
+test "twins stay twins under any accent, and in any text" (before: Text, after: Text) {
+  twins = each(typed_for)
+  for accent in ["", "\u{300}", "\u{301}", "\u{306}", "\u{308}"] {
+    expect Set.of(twins.map(twin => look(unicode.nfc(before + twin + accent + after)))).size == 1
+  }
+}
+
 test "NFKC changes no lookalike before it's looked up" {
   expect stand_ins.all((char, _) => unicode.nfkc("{char}") == "{char}")
 }
