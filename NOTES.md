@@ -36,8 +36,8 @@ Drawing:
 
 Choices:
 - Two choices look the same if they differ only in spacing, invisible characters, Unicode
-  compatibility forms, or common lookalikes such as - and −, I and l, or Latin and Cyrillic A.
-  Case counts as a difference.
+  compatibility forms, or common lookalikes such as - and −, ° and º, O and 0, I, l and 1, or Latin
+  and Cyrillic A. Case counts as a difference.
 - Text in quotes is compared as it's written, unless it has just one number, at its start or after a
   currency sign or a sign such as = or <. That number counts by its value, so "1/2 m" equals
   "0.50 m", "50%" equals "½", and "1,000" equals "1000". So do "3/4 time" and "6/8 time".

@@ -1,14 +1,16 @@
 // Decides whether two texts could be taken for each other on paper.
 import unicode
 
-// The characters of each group are printed alike, or nearly so, and NFKC doesn't merge them.
-// The letters are Latin ones, each followed by its Greek and Cyrillic twins. Each is written as
-// NFKC leaves it, so the ring ˚ is here as U+030A.
+// The characters of each group are printed alike, or nearly so. The letters are Latin ones, each
+// followed by its Greek and Cyrillic twins. A digit comes first, so that it stays a digit.
 const lookalikes = """
-  -‐‒–—―− /\u{2044}\u{2215} '‘’′ "“” ·⋅∙• *∗ °\u{30a} Δ∆ |∣
-  AΑА BΒВ CС EΕЕ HΗН IlΙІ JЈ KΚК MΜМ NΝ OΟО PΡР SЅ TΤТ XΧХ YΥ ZΖ
-  aа cс eе iі jј oοо pр sѕ vν xх× yу
+  -‐‒–—―− /\u{2044}\u{2215} \\\u{2216} '‘’′´`ʹʼ "“” ·⋅∙• *∗ °º˚⁰ᵒ |∣ :∶꞉ ~∼ ^ˆ ≤⩽ ≥⩾
+  Δ∆ Σ∑ Π∏П Ø∅⌀ 0OΟО 1IlΙІ
+  AΑА BΒВ CС EΕЕ HΗН JЈ KΚК MΜМ NΝ PΡР SЅ TΤТ XΧХ YΥ ZΖ
+  aа cс eе iі jј oοо pр sѕ vν xх×✕⨯ yу
   """
+
+const braille_blank = '\u{2800}'
 
 const stand_ins: Map<Char, Char> = first_of_each_group()
 
@@ -25,9 +27,15 @@ fn first_of_each_group() -> Map<Char, Char> {
 // Two texts look the same if this returns the same for both. It errs toward "the same", which only
 // costs a draw: spacing never counts. Case does, since mW isn't MW.
 pub fn look(text: Str) -> Text {
+  // Accents come off first, to bare the letters under them. Twins are looked up before the
+  // compatibility forms go, which would turn º into o, and again after, for what they turn into.
+  with_stand_ins(unicode.nfkd(with_stand_ins(unicode.nfd(text)))).replace("\"", "''")
+}
+
+fn with_stand_ins(text: Str) -> Text {
   var seen = ""
-  for char in unicode.nfkc(text).chars {
-    if char.is_space() or unicode.is_default_ignorable(char) { continue }
+  for char in text.chars {
+    if char.is_space() or unicode.is_default_ignorable(char) or char == braille_blank { continue }
     seen.push_char(stand_ins.get(char) else char)
   }
 
@@ -90,8 +98,8 @@ test "twins stay twins under any accent, and in any text" (before: Text, after: 
   }
 }
 
-test "NFKC changes no lookalike before it's looked up" {
-  expect stand_ins.all((char, _) => unicode.nfkc("{char}") == "{char}")
+test "every lookalike in the table takes effect" {
+  expect stand_ins.all((char, first) => look("{char}") == look("{first}"))
 }
 
 test "what a reader can tell apart stays apart" {
