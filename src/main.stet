@@ -134,6 +134,20 @@ fn run(options: Options) {
   claim never uses Env
   claim never uses files except [load]
 
+  // Each command prints its own pages and nothing else, so `papers` never gives a key away.
+  claim if succeeds and options.command is not :check(_) {
+    any load(_, _) returned loaded {
+      any pages: List<Text> {
+        is_printout(
+          pages,
+          loaded,
+          options.command is not :key(_),
+          options.command is not :papers(_),
+        ) and io.printed() == pages.join(page_break)
+      }
+    }
+  }
+
   match options.command {
     :print(file) => print_exam(file, options, with_papers: true, with_keys: true)
     :papers(file) => print_exam(file, options, with_papers: true, with_keys: false)
