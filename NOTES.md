@@ -2,6 +2,22 @@
 
 ## Open questions about the spec
 
+- **Should a question whose wording doesn't settle its answer be refused?** It's printed, with a
+  warning. So "Give a number whose square is 9" can have 3 marked wrong beside -3, against rule 1.
+  Refusing it would also refuse "Which of these is largest?", unless the author could mark that as
+  meant. The warning can be missed too, as "Choices" says below.
+- **How much of a choice's text has a value?** Only what "Choices" lists below. So "10²" can stand
+  beside "100", "1 km" beside "1000 m", "0,5" beside "0.5" and "(1, ½)" beside "(1, 0.5)". The
+  program could work out more, or refuse such text. Outside of rounding, it also trusts `compare`.
+- **How alike is "look the same"?** The lookalikes are a list, so a rare one can be missed. In the
+  other direction, "xⁿ⁺¹" can't stand beside "xⁿ + 1", nor "II" beside "11", though a reader might
+  tell them apart.
+- **Is `draw p from 1,500, 2,000` a slip?** It's read as the list 1, 500, 2 and 0, with no warning.
+  Refusing it would also refuse `from 100,200,300`.
+- **Should a mistake be able to change a `step` that the question shows?** It can, so that a student
+  may ignore a hint or misread a number. A `let` that it shows can't be changed.
+- **Is there a most versions?** None is set. The sample takes about 50 KB of memory for each, so a
+  mistyped `--versions 4000000` would run out of memory.
 - **Can a wrong choice also come from two mistakes made together?** The spec runs the solution once
   per mistake, so mistakes are never combined. A student who makes two could land on any choice.
 - **Is "editing one question" also adding, removing, moving or renaming it?** Taken as yes: none of
@@ -55,8 +71,7 @@ Mistakes:
 - A mistake gives the same kind of value as its step, and can't use that step's own name.
 - A `reveals` is filled in with the values of the student who made the mistake.
 - A `let` that the question shows is refused if a mistake could change it and the solution, a
-  `reveals` or the answer uses it. A `step` that the question shows, as a hint might, is still the
-  student's own work, and a mistake can change it.
+  `reveals` or the answer uses it.
 - For a wrong choice, the key shows only the steps that the mistake changes or upsets.
 
 Numbers:

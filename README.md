@@ -77,7 +77,7 @@ In a question:
 |-|-|
 | `question NAME` | Begins a question. Its numbers depend on its name, and not on its place. |
 | `draw a from 1 to 9` | Draws a value. Also `from 0.5 to 3 by 0.25`, `from 2, 3, 5` or `from "Ann", "Bo"`. |
-| `let c = a * b` | Works out a value that isn't a step of the solution. |
+| `let c = a * b` | Works out a value that isn't a step of the solution. If the question shows it, work it out from the drawn values, so that no mistake changes it. |
 | `ask TEXT` | A line of the question. Repeat it for more. |
 | `step x = c / a` | A step of the solution. |
 | `mistake NAME = c * a` | What a student might do in place of the step above. The later steps carry on from her value. If one mistake changes several steps, put its name under each. |
@@ -138,8 +138,9 @@ that finish without a crash, and that there's no crash is only tested.
 
 **Proved of what `print`, `papers` and `key` write:**
 
-- The papers come in order and then the keys, with nothing else. Version n's paper has version n of
-  each question, in the file's order, with each choice's text after its letter.
+- The papers come in order and then the keys, with nothing else. `papers` prints no key, and `key`
+  no paper. Version n's paper has version n of each question, in the file's order, with each choice's
+  text after its letter.
 - Its key has the same code, and the same choices under the same letters. Each is marked as correct
   or with its own mistake's name, followed by what it reveals, and the `Answers:` line has the letter
   of each correct choice. No two choices of a question share a letter.
@@ -152,6 +153,8 @@ common factor that's canceled from a fraction is checked on every call.
 **Only tested.** The proofs take the first four on trust, so a bug there could make a paper wrong.
 
 - Reading the file and the options, and that editing one question doesn't change how another is read.
+  That includes refusing a given number that a mistake would change, and a `compare` line that sees
+  past what a rounded answer shows.
 - Evaluating formulas, with their powers, roots and rounding, and keeping fractions in lowest terms.
 - Putting values into text.
 - Working out a choice's look and its value, both exact and as it's rounded.
@@ -166,3 +169,5 @@ gets by trying every draw. Another sits 150 papers of the sample from their word
 them against the printed keys. Operators and functions are compared with floats on small numbers.
 
 Nothing can check that your solution is right, or that a `compare` line says what the answer means.
+"Correct" means the choice that your solution reaches, so if your wording fits another choice too,
+the most you'll get is a warning. "Equal in value" and "look the same" go only as far as NOTES.md says.
