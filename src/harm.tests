@@ -1,6 +1,7 @@
 // Writes one question in many ways, and looks for harm in what a student would be given. These
 // tests say nothing about how the program avoids it.
 import ./helpers { numbers, parse_question }
+import ./looks { look }
 import ./question_parser
 import ./search
 import ./variant { Variant }
@@ -194,7 +195,7 @@ test "two amounts in quotes are refused just when they're equal, however they're
     [],
   )
 
-  // "1 1/4" and "11/4" are refused for their look.
-  if first.text().replace(" ", "") == second.text().replace(" ", "") { return }
-  expect (made is none) == (first.value() == second.value())
+  // "1¼" and "11/4" differ in value, but are refused for their look.
+  is_alike = look(first.text()) == look(second.text())
+  expect (made is none) == (first.value() == second.value() or is_alike)
 }
