@@ -6,26 +6,10 @@
   warning. So "Give a number whose square is 9" can have 3 marked wrong beside -3, against rule 1.
   Refusing it would also refuse "Which of these is largest?", unless the author could mark that as
   meant. The warning can be missed too, as "Choices" says below.
-- **How much of a choice's text has a value?** Only what "Choices" lists below. So "10²" can stand
-  beside "100", "1 km" beside "1000 m", "0,5" beside "0.5" and "(1, ½)" beside "(1, 0.5)". The
-  program could work out more, or refuse such text. Outside of rounding, it also trusts `compare`.
-- **How alike is "look the same"?** The lookalikes are a list, so a rare one can be missed. In the
-  other direction, "xⁿ⁺¹" can't stand beside "xⁿ + 1", nor "II" beside "11", though a reader might
-  tell them apart.
 - **Is `draw p from 1,500, 2,000` a slip?** It's read as the list 1, 500, 2 and 0, with no warning.
   Refusing it would also refuse `from 100,200,300`.
-- **Should a mistake be able to change a `step` that the question shows?** It can, so that a student
-  may ignore a hint or misread a number. A `let` that it shows can't be changed.
 - **Is there a most versions?** None is set. The sample takes about 50 KB of memory for each, so a
   mistyped `--versions 4000000` would run out of memory.
-- **Can a wrong choice also come from two mistakes made together?** The spec runs the solution once
-  per mistake, so mistakes are never combined. A student who makes two could land on any choice.
-- **Is "editing one question" also adding, removing, moving or renaming it?** Taken as yes: none of
-  those changes another question. A renamed question gets new numbers itself.
-- **What if a question has fewer fair draws than there are versions?** Some versions then share
-  numbers, and the command warns of it. With no fair draw at all, it prints no papers.
-- **What makes versions "equally fair"?** Taken as: the same questions in the same order, under the
-  same conditions, with a wrong choice for each of the same mistakes.
 
 ## Rules that must always hold
 
@@ -33,31 +17,40 @@
 2. No two choices of a question are equal in value.
 3. No two choices of a question look the same when printed.
 4. Each wrong choice comes from exactly one named mistake, and the key names that mistake.
-5. Editing one question never changes the numbers drawn for another.
+5. Editing one question never changes the numbers drawn for another. That includes adding, removing,
+   moving and renaming it.
 6. The numbers on a paper come from my ranges and meet my conditions.
 7. The same file gives the same papers and key whenever I run it.
 
 ## Other rules
 
 Drawing:
+- Versions are "equally fair" in having the same questions in the same order, under the same
+  conditions, with a wrong choice for each of the same mistakes.
 - Each combination of drawn values is equally likely, so a range can't depend on another name.
 - A search gives up after 200,000 useless draws in a row, and says that it didn't try them all.
 - Versions differ in wording or in the value of the correct answer, as far as there are fair draws.
-  A question with no `draw` is the same in every version, apart from the order of its choices, with
-  no warning.
+  If there are too few, they're used again in turn, with a warning. A question with no `draw` is the
+  same in every version, apart from the order of its choices, with no warning.
 - Asking for more versions doesn't change the earlier ones.
 - Choices are shuffled for each version, and questions aren't. After Z, the letters go on with AA.
-- Editing a question's ranges, conditions or mistakes may change its own numbers.
+- Editing a question's ranges, conditions or mistakes may change its own numbers, and renaming it
+  gives it new ones.
 - Two questions can't have the same name.
 
 Choices:
 - Two choices look the same if they differ only in spacing, invisible characters, Unicode
   compatibility forms, or common lookalikes such as - and −, ° and º, O and 0, I, l and 1, or Latin
   and Cyrillic A. Case counts as a difference.
+- The lookalikes are a list, so a rare one can be missed. In the other direction, "xⁿ⁺¹" can't stand
+  beside "xⁿ + 1", nor "II" beside "11", though a reader might tell them apart.
 - Text in quotes is compared as it's written, unless it has just one number, at its start or after a
   currency sign or a sign such as = or <. That number counts by its value, so "1/2 m" equals
   "0.50 m", "50%" equals "½", and "1,000" equals "1000". So do "3/4 time" and "6/8 time".
-- An answer with more than one value in braces is refused unless it has a `compare` line.
+  Text has no other value, so "10²" can stand beside "100", "1 km" beside "1000 m", "0,5" beside
+  "0.5" and "(1, ½)" beside "(1, 0.5)".
+- An answer with more than one value in braces is refused unless it has a `compare` line. Apart
+  from rounding, that line is trusted.
 - If an answer rounds a value, choices are also compared as they're printed, so "1.0 or 2.0" equals
   "2.0 or 1.0" whatever was rounded away. Its `compare` line is then refused unless it's built from
   the formulas in the braces and from values that no mistake changes. An answer rounds if it has
@@ -68,10 +61,12 @@ Choices:
 
 Mistakes:
 - A question needs at least one mistake, and each mistake needs a `reveals`, in just one place.
+- Mistakes are never combined, so a student who makes two could land on any choice.
 - A mistake gives the same kind of value as its step, and can't use that step's own name.
 - A `reveals` is filled in with the values of the student who made the mistake.
 - A `let` that the question shows is refused if a mistake could change it and the solution, a
-  `reveals` or the answer uses it.
+  `reveals` or the answer uses it. A mistake may change a `step` that the question shows, so that a
+  student can ignore a hint or misread a number.
 - For a wrong choice, the key shows only the steps that the mistake changes or upsets.
 
 Numbers:
