@@ -86,6 +86,7 @@ In a question:
 | `require x > 0 in every choice` | A condition that each mistaken solution has to meet too. |
 | `answer TEXT` | How every choice is printed. |
 | `compare x, y` | What an answer with several values is worth: `compare x, y` for a point, `compare top / bottom` for a fraction, or `compare min(p, q), max(p, q)` for two roots. Two choices are equal in value if all of these are. If the answer rounds, build them from the formulas in its braces. |
+| `choices decide` | The student is meant to need the choices, as in "Which of these is a multiple of 7?". It's then up to your conditions to keep the wrong choices wrong. The line can stand anywhere in the question, and changes no number, letter or code. |
 
 **Formulas** have `+ - * / ^`, `= != < <= > >=` (as in `1 < x <= 9`), `and`, `or`, `not`,
 `if … then … else …`, text in quotes, and `abs`, `floor`, `ceil`, `round`, `sqrt`, `min`, `max`,

@@ -39,7 +39,7 @@ pub fn warnings(entry: Entry, drawn: Versions, survey: Tally) -> List<Text> {
     found.push("`{asked.name}` has only {count}{extent}, so some versions share its numbers")
   }
 
-  if survey.ambiguity is some((first, second)) {
+  if not asked.choices_decide and survey.ambiguity is some((first, second)) {
     found.push(
       "`{asked.name}` can have the answer `{first}` or `{second}` with the same wording. Does its `ask` leave out a number?"
     )

@@ -145,6 +145,55 @@ test "a warning doesn't stop the papers, and isn't on them" with scenarios {
   })
 }
 
+test "`choices decide` can stand on any line of a question, and changes nothing that's printed"
+    with scenarios {
+  var lines = quiz.lines()
+  lines.insert(each(4..=lines.size), "choices decide")
+  with_exam(lines.join("\n"), () => {
+    expect run_command("papers in") == CommandResult { stdout: papers }
+    expect run_command("key in -n 1") == CommandResult { stdout: first_key }
+  })
+}
+
+const multiple = `
+  question mult
+    draw k from 2 to 9
+    ask Which of these is a multiple of 7?
+    choices decide
+    step x = 7 * k
+      mistake ends-in-7 = 10 * k + 7
+        reveals Ends in 7.
+      mistake off = 7 * k + 1
+        reveals Off by one.
+    require mod(x, 7) != 0 or x = 7 * k in every choice
+    answer {x}
+  `
+
+test "a question whose choices decide is printed with no warning" with scenarios {
+  with_exam(multiple, () => {
+    result = run_command("print in -n 2")
+    expect result.exit_code == 0 and result.stderr == ""
+    expect result.stdout.lines().filter(line => line.contains("code") or line.contains(") ")) == [
+      "Version 1 (code 8E52CA)",
+      "   A) 67",
+      "   B) 42",
+      "   C) 43",
+      "Version 2 (code 5CB3A4)",
+      "   A) 56",
+      "   B) 87",
+      "   C) 57",
+      "Key to version 1 (code 8E52CA)",
+      "   A) 67  [mistake: ends-in-7]",
+      "   B) 42  [correct]",
+      "   C) 43  [mistake: off]",
+      "Key to version 2 (code 5CB3A4)",
+      "   A) 56  [correct]",
+      "   B) 87  [mistake: ends-in-7]",
+      "   C) 57  [mistake: off]",
+    ]
+  })
+}
+
 test "a bad command line or a missing file exits with 2" with scenarios {
   with_exam(quiz, () => {
     expect run_command("papers x")

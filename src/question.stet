@@ -18,6 +18,8 @@ pub data Question {
   conditions: List<Condition> = [],
   prompt: List<Passage> = [],
   answer: Answer,
+  // The student is meant to need the choices, and not just the prompt.
+  choices_decide: Bool = false,
 }
 
 pub data Definition { name: Text, offset: Offset, source: Source }

@@ -20,6 +20,7 @@ data Draft {
   prompt: List<Passage> = [],
   answer: Passage? = none,
   compared: (Offset, List<Formula>)? = none,
+  choices_decide: Bool = false,
   place: Place = :elsewhere,
 }
 
@@ -90,8 +91,12 @@ fn Draft.add(edit self, keyword: Str, rest: Str, offset: Offset) {
     "ask" => @prompt.push(@passage(rest, offset))
     "answer" => @set_answer(@passage(rest, offset))
     "compare" => @set_compared(rest, offset)
+    "choices" => {
+      @set_choices_decide(rest)
+      @place = place  // It can stand anywhere, even between a step and its mistake.
+    }
     else => fail problem(
-      "a line of a question begins with draw, let, require, ask, step, mistake, reveals, answer or compare, and not `{keyword}`"
+      "a line of a question begins with draw, let, require, ask, step, mistake, reveals, answer, compare or choices, and not `{keyword}`"
     )
   }
 }
@@ -199,6 +204,13 @@ fn Draft.set_compared(edit self, text: Str, offset: Offset) {
   @compared = (offset, formulas)
 }
 
+fn Draft.set_choices_decide(edit self, text: Str) {
+  var input = Reader(text, @names)
+  input.expect_token("decide")
+  input.expect_end()
+  @choices_decide = true
+}
+
 fn is_blank(line: Passage) -> Bool { line.wording.pieces.all(piece => piece == :text("")) }
 
 fn Draft.finish(take self, take name: Text) -> Question fails BadLine {
@@ -236,6 +248,7 @@ fn Draft.finish(take self, take name: Text) -> Question fails BadLine {
     conditions: @conditions,
     prompt: @prompt,
     answer,
+    choices_decide: @choices_decide,
   }
 }
 

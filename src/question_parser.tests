@@ -68,6 +68,20 @@ test "a line that's wrong is named" {
   expect complaint(`{area}`, "12").starts_with("7: the answer needs a value in braces")
 }
 
+test "`choices` is followed by `decide`, and nothing else" {
+  expect complaint("answer", "choices\nanswer") == "7: expected `decide`, but found nothing"
+  expect complaint("answer", "choices decided\nanswer").starts_with("7: expected `decide`")
+  expect complaint("answer", "choices decide it\nanswer").starts_with("7: expected the end")
+  expect complaint("answer", "choices  decide  # on purpose\nanswer") == "nothing"
+}
+
+test "`choices decide` doesn't let a mistake or its explanation stray" {
+  expect complaint("mistake", "let y = 1\nchoices decide\nmistake")
+    .starts_with("7: a `mistake` goes right below")
+  expect complaint("reveals", "let y = 1\nchoices decide\nreveals")
+    .starts_with("8: a `reveals` goes right below")
+}
+
 test "an answer with several values has to say how choices are compared" {
   expect complaint(`{area}`, `{area}/{w}`) == "7: {several_values}"
   expect complaint(`{area}`, `{area}/{w}` + "\ncompare area / w") == "nothing"
