@@ -194,6 +194,63 @@ test "a question whose choices decide is printed with no warning" with scenarios
   })
 }
 
+const root = `
+  question root
+    draw a from -3, 3
+    ask Give a number whose square is {a^2}.
+    step x = a
+      mistake sign = -a
+        reveals Took the other sign.
+      mistake halved = a^2 / 2
+        reveals Halved.
+    answer {x}
+  `
+
+const rectangle = `
+  question rectangle
+    draw w from 2 to 9
+    draw h from 2 to 9
+    ask A rectangle is {w} cm wide and {w} cm high. What's its area?
+    step area = w * h
+      mistake added = w + h
+        reveals Added.
+    answer {area}
+  `
+
+// With no seed, it takes over 1,000 draws for two to be worded alike.
+const total = `
+  question total
+    draw a from 100 to 2099
+    draw b from 100 to 2099
+    draw c from 1 to 50
+    ask Work out {a} + {b} - c.
+    step x = a + b - c
+      mistake added = a + b + c
+        reveals Added.
+    answer {x}
+  `
+
+test "wording that doesn't settle the answer stops every command" with scenarios {
+  (name, text) = each(("root", root), ("rectangle", rectangle), ("total", total))
+  with_exam(text, () => {
+    result = run_command("{each("print", "papers", "key", "check")} in -n 1")
+    expect result.exit_code == 1 and result.stdout == ""
+    expect result.stderr.starts_with("in:1: `{name}` can have the answer `")
+    expect result.stderr.contains("`choices decide`")
+  })
+}
+
+test "every question that stops the exam is reported in one run" with scenarios {
+  with_exam([root, equation + "\nrequire a > 9", multiple, rectangle].join("\n"), () => {
+    result = run_command("print in -n 2")
+    expect result.exit_code == 1 and result.stdout == ""
+    headlines = result.stderr.lines().filter(line => line.starts_with("in:"))
+    expect headlines.map(line => line.words().list()[..2].join(" "))
+      == ["in:1: `root`", "in:10: `equation`", "in:35: `rectangle`"]
+    expect result.stderr.contains("`3` or `-3`") or result.stderr.contains("`-3` or `3`")
+  })
+}
+
 test "a bad command line or a missing file exits with 2" with scenarios {
   with_exam(quiz, () => {
     expect run_command("papers x")
