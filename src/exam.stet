@@ -1,4 +1,5 @@
 // An exam, and the drawing of all its questions.
+import ./ambiguity { is_settled }
 import ./question { Question }
 import ./search { Tally, Versions, is_exhausted, is_version }
 
@@ -24,6 +25,7 @@ pub spec fn are_versions(drawn: Versions, asked: Question, seed: Str, count: Ver
   search.versions(asked, seed, count) returns alone
     and identical(alone, drawn)
     and every made in drawn.variants { is_version(made, asked) }
+    and (asked.choices_decide or is_settled(drawn.variants))
 }
 
 pub spec fn is_outcome(outcome: Outcome, asked: Question, seed: Str, count: VersionCount) -> Bool {

@@ -98,14 +98,11 @@ pub spec fn Variant.is_of(self, asked: Question) -> Bool {
 pub type Gist = (List<Text>, List<Value>)
 
 pub spec fn Variant.gist(self) -> Gist {
-  (
-    @prompt,
-    if @choices.first_where(choice => choice.run == :correct) is some(correct) {
-      correct.printed_worth()
-    } else {
-      []
-    },
-  )
+  (@prompt, if @answer() is some(correct) { correct.printed_worth() } else { [] })
+}
+
+pub spec fn Variant.answer(self) -> Choice? {
+  @choices.first_where(choice => choice.run == :correct)
 }
 
 // A draw is fair if a version that keeps all of these rules could be made of it.
