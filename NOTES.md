@@ -2,10 +2,6 @@
 
 ## Open questions about the spec
 
-- **Should a question whose wording doesn't settle its answer be refused?** It's printed, with a
-  warning. So "Give a number whose square is 9" can have 3 marked wrong beside -3, against rule 1.
-  Refusing it would also refuse "Which of these is largest?", unless the author could mark that as
-  meant. The warning can be missed too, as "Choices" says below.
 - **Is `draw p from 1,500, 2,000` a slip?** It's read as the list 1, 500, 2 and 0, with no warning.
   Refusing it would also refuse `from 100,200,300`.
 - **Is there a most versions?** None is set. The sample takes about 50 KB of memory for each, so a
@@ -21,6 +17,9 @@
    moving and renaming it.
 6. The numbers on a paper come from my ranges and meet my conditions.
 7. The same file gives the same papers and key whenever I run it.
+8. Unless a question says `choices decide`, no two of its versions that I print together have the
+   same wording and different correct answers.
+9. For the same file and options, the four commands agree on whether the exam is refused.
 
 ## Other rules
 
@@ -55,9 +54,9 @@ Choices:
   "2.0 or 1.0" whatever was rounded away. Its `compare` line is then refused unless it's built from
   the formulas in the braces and from values that no mistake changes. An answer rounds if it has
   `to N places`, or shows what `round` or `sqrt(x, N)` had a hand in. `floor` and `ceil` don't count.
-- There's a warning if two fair draws have the same wording and different correct answers. It isn't
-  an error, since "Which of these is a multiple of 7?" is a fair question. Printing looks for this
-  among the first 1,000 draws and `check` among the first 10,000, so a rare case can be missed.
+- Two draws have the same wording if their `ask` lines print the same text. Their correct answers are
+  different unless they're equal in value or look the same. Answers that look the same but spell
+  different numbers, as "1 1/2" and "11/2" do, are different.
 
 Mistakes:
 - A question needs at least one mistake, and each mistake needs a `reveals`, in just one place.

@@ -57,6 +57,12 @@ A draw is *fair* if it meets the conditions, every formula has a value, the ques
 rounded number, and no two choices are equal in value or look the same. Other draws are passed over.
 If a question has no fair draw, nothing is printed, and `exam` counts the reasons.
 
+The exam is also refused if two fair draws of a question have the same wording and different correct
+answers. "Give a number whose square is 9" would mark 3 wrong beside -3. All four commands look for
+this among a question's first 10,000 draws, or more if the versions needed more, so a rarer case can
+be missed. If the student is meant to need the choices, add `choices decide` to the question. It's
+then up to your conditions to keep the wrong choices wrong.
+
 ## The language
 
 Each line begins with a keyword, and indentation is free. A name has to be defined above its use, in
@@ -86,7 +92,7 @@ In a question:
 | `require x > 0 in every choice` | A condition that each mistaken solution has to meet too. |
 | `answer TEXT` | How every choice is printed. |
 | `compare x, y` | What an answer with several values is worth: `compare x, y` for a point, `compare top / bottom` for a fraction, or `compare min(p, q), max(p, q)` for two roots. Two choices are equal in value if all of these are. If the answer rounds, build them from the formulas in its braces. |
-| `choices decide` | The student is meant to need the choices, as in "Which of these is a multiple of 7?". It's then up to your conditions to keep the wrong choices wrong. The line can stand anywhere in the question, and changes no number, letter or code. |
+| `choices decide` | The student is meant to need the choices, as in "Which of these is a multiple of 7?". The line can stand anywhere in the question, and changes no number, letter or code. |
 
 **Formulas** have `+ - * / ^`, `= != < <= > >=` (as in `1 < x <= 9`), `and`, `or`, `not`,
 `if … then … else …`, text in quotes, and `abs`, `floor`, `ceil`, `round`, `sqrt`, `min`, `max`,
@@ -134,6 +140,8 @@ that finish without a crash, and that there's no crash is only tested.
   Otherwise it gives up only after 200,000 draws or more.
 - Versions differ in wording or in the value of the correct answer, until the fair draws that were
   found run out.
+- Unless a question says `choices decide`, no two of its versions that are printed together have the
+  same wording and different correct answers. With that line, it's never refused for this.
 - With the same seed and number of versions, a question gets the same numbers and choices whatever
   the other questions are.
 
@@ -160,8 +168,9 @@ common factor that's canceled from a fraction is checked on every call.
 - Putting values into text.
 - Working out a choice's look and its value, both exact and as it's rounded.
 - The lines of working in the key, a paper's instructions, and how its code is worked out.
-- The wording of errors and warnings, what `check` prints, and noticing that a question's wording
-  doesn't settle its answer.
+- The wording of errors and warnings, and what `check` prints.
+- Noticing different answers to the same wording among the draws that aren't printed, that no other
+  question is refused for this, and that the four commands refuse the same exams.
 - That draws and shuffles are even, that more versions leave the earlier ones alone, and that a new
   build prints the same papers as an old one.
 
@@ -171,4 +180,5 @@ them against the printed keys. Operators and functions are compared with floats 
 
 Nothing can check that your solution is right, or that a `compare` line says what the answer means.
 "Correct" means the choice that your solution reaches, so if your wording fits another choice too,
-the most you'll get is a warning. "Equal in value" and "look the same" go only as far as NOTES.md says.
+that's only noticed when another draw with the same wording has a different answer. "Equal in value",
+"look the same" and "different answers" go only as far as NOTES.md says.

@@ -16,6 +16,12 @@ pub fn no_fair_draw(entry: Entry, tally: Tally) -> Text {
   "{headline}\n{reasons(entry, tally)}".trim_end()
 }
 
+pub fn ambiguous(entry: Entry, first: Str, second: Str) -> Text {
+  "`{entry.question.name}` can have the answer `{first}` or `{second}` with the same wording. "
+    + "Does its `ask` leave out a number? "
+    + "If the student is meant to need the choices, add the line `choices decide`."
+}
+
 pub fn summary(entry: Entry, tally: Tally) -> Text {
   choices = entry.question.mistakes.size + 1
   fair = tally.fair().with_commas()
@@ -28,7 +34,7 @@ pub fn summary(entry: Entry, tally: Tally) -> Text {
   "{entry.question.name}: {choices} choices; fair draws: {fair} among {extent}\n{reasons(entry, tally)}"
 }
 
-pub fn warnings(entry: Entry, drawn: Versions, survey: Tally) -> List<Text> {
+pub fn warnings(entry: Entry, drawn: Versions) -> List<Text> {
   asked = entry.question
   var found = List<Text>()
 
@@ -37,12 +43,6 @@ pub fn warnings(entry: Entry, drawn: Versions, survey: Tally) -> List<Text> {
     count = drawn.different.with_noun("different fair draw", "different fair draws")
     extent: Text = if drawn.tally.has_tried_all { "" } else { " among {tried(entry, drawn.tally)}" }
     found.push("`{asked.name}` has only {count}{extent}, so some versions share its numbers")
-  }
-
-  if not asked.choices_decide and survey.ambiguity is some((first, second)) {
-    found.push(
-      "`{asked.name}` can have the answer `{first}` or `{second}` with the same wording. Does its `ask` leave out a number?"
-    )
   }
 
   found

@@ -5,11 +5,12 @@ fn entry(text: Str) -> Entry { Entry { line: 1, question: parse_question(text) }
 // Returns what the author is told when she asks for four versions.
 fn advice(text: Str, patience: Int = 10_000) -> Text {
   asked = entry(text)
-  drawn = search.versions(asked.question, "", 4, patience) catch failure {
+  drawn = search.versions(asked.question, "", 4, patience, survey_size: 1000) catch failure {
     return no_fair_draw(asked, failure.tally)
   }
 
-  warnings(asked, drawn, search.survey(asked.question, "", 1000)).join("\n")
+  if drawn.tally.ambiguity is some((first, second)) { return ambiguous(asked, first, second) }
+  warnings(asked, drawn).join("\n")
 }
 
 const hopeless = `
@@ -66,10 +67,11 @@ test "there's a warning if versions share numbers" {
   expect advice("question q\nask ?\nstep x = 1\nmistake m = 2\nreveals R\nanswer \{x}") == ""
 }
 
-test "there's a warning if the wording doesn't settle the answer" {
-  warning = advice(equation.replace(`+ {b}`, "+ b"))
-  expect warning.starts_with("`equation` can have the answer `x = ")
-  expect warning.ends_with("with the same wording. Does its `ask` leave out a number?")
+test "wording that doesn't settle the answer is explained" {
+  message = advice(equation.replace(`+ {b}`, "+ b"))
+  expect message.starts_with("`equation` can have the answer `x = ")
+  expect message.contains("with the same wording. Does its `ask` leave out a number? ")
+  expect message.ends_with("add the line `choices decide`.")
 }
 
 test "one answer that's written in two ways isn't ambiguous" {
@@ -97,6 +99,6 @@ test "a warning says so if the search gave up before it had tried every draw" {
     == "`equation` has only 1 different fair draw among 51 tried of 100000000000000000000, so some versions share its numbers"
 
   asked = entry(narrow)
-  expect summary(asked, search.survey(asked.question, "", 10))
+  expect summary(asked, search.versions(asked.question, "", 1, survey_size: 10).tally)
     .ends_with("9  the same question as another draw\n")
 }

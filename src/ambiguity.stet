@@ -1,4 +1,5 @@
 // Wording that doesn't settle its answer, so that a student can't tell which choice is correct.
+import ./formula { Value }
 import ./looks { look }
 import ./numeral { with_plain_number }
 import ./variant { Choice, Variant }
@@ -8,8 +9,9 @@ pub spec fn contradict(a: Variant, b: Variant) -> Bool {
   printed(a.prompt) == printed(b.prompt)
     and a.answer() is some(x)
     and b.answer() is some(y)
+    and x.worth != y.worth
     and x.printed_worth() != y.printed_worth()
-    and not read_alike(x, y)
+    and not read_alike(x.text, y.text)
 }
 
 pub spec fn is_settled(versions: [Variant]) -> Bool {
@@ -18,12 +20,93 @@ pub spec fn is_settled(versions: [Variant]) -> Bool {
   }
 }
 
+data Answer { text: Text, worth: List<Value>, printed_worth: List<Value> }
+
+fn answer_of(choice: Choice) -> Answer {
+  Answer { text: choice.text, worth: choice.worth, printed_worth: choice.printed_worth() }
+}
+
+// Two answers are the same if they're alike in any of these ways. So two that are each the same as
+// a third can still differ.
+type Way = worth | printed_worth | reading
+
+fn are_alike(way: Way, a: Answer, b: Answer) -> Bool {
+  match way {
+    :worth => a.worth == b.worth
+    :printed_worth => a.printed_worth == b.printed_worth
+    :reading => read_alike(a.text, b.text)
+  }
+}
+
+fn differ(a: Answer, b: Answer) -> Bool {
+  not (are_alike(:worth, a, b) or are_alike(:printed_worth, a, b) or are_alike(:reading, a, b))
+}
+
+// The answers that go with one wording, and the ways in which all of them are like the first.
+type Answers { first: Answer, all: Set<Answer> = Set(), shared_ways: List<Way> = Way.all }
+  claim every a in @all {
+    every b in @all { not differ(a, b) }
+  }
+  claim every way in @shared_ways {
+    every a in @all { are_alike(way, @first, a) }
+  }
+
+// The correct answers of the draws so far, by their wording.
+pub type AnswerBook { by_wording: Map<List<Text>, Answers> }
+
+pub fn AnswerBook.new() -> AnswerBook { AnswerBook { by_wording: Map() } }
+
+pub spec fn AnswerBook.has(self, made: Variant) -> Bool {
+  @by_wording.get(printed(made.prompt)) is some(known)
+    and made.answer() is some(correct)
+    and known.all.has(answer_of(correct))
+}
+
+pub proof fn book_is_settled(book: AnswerBook, versions: [Variant]) {
+  require every made in versions { book.has(made) }
+  claim is_settled(versions)
+}
+
+// If the draw contradicts an earlier one, this returns their two answers and doesn't add it.
+pub fn AnswerBook.add(edit self, made: Variant) -> (Text, Text)? {
+  claim if result is none { @has(made) }
+  claim every earlier: Variant {
+    if (old self).has(earlier) { @has(earlier) }
+  }
+
+  answer = answer_of(made.choices[made.correct()])
+  @by_wording.get_or_insert(printed(made.prompt), Answers { first: answer }).add(answer)
+}
+
+fn Answers.add(edit self, answer: Answer) -> (Text, Text)? {
+  claim if result is none { @all.has(answer) }
+  claim every earlier in old @all { @all.has(earlier) }
+
+  // One wording can have a great many answers, so they're only gone through if they share no way.
+  @shared_ways = @shared_ways.filter(way => are_alike(way, @first, answer))
+  if @shared_ways.is_empty() {
+    for earlier in @all {
+      if differ(earlier, answer) { return (earlier.text, answer.text) }
+    }
+  }
+
+  prove every earlier in @all { not differ(earlier, answer) and not differ(answer, earlier) } by {
+    if @shared_ways.first() is some(way) { alike_through(way, @first, earlier, answer) }
+  }
+
+  @all.add(answer)
+  none
+}
+
+proof fn alike_through(way: Way, first: Answer, a: Answer, b: Answer) {
+  require are_alike(way, first, a), are_alike(way, first, b)
+  claim not differ(a, b) and not differ(b, a)
+}
+
 // A paper has no spaces at the ends of its lines.
 fn printed(prompt: [Text]) -> List<Text> { prompt.map(line => Text(line.trim_end())) }
 
 // "x + 1" reads as "x+1" does. "1 1/2" has the look of "11/2", but spells another number.
-fn read_alike(a: Choice, b: Choice) -> Bool {
-  a.look == b.look and (a.text == b.text or spelled(a.text) == spelled(b.text))
+fn read_alike(a: Str, b: Str) -> Bool {
+  a == b or (look(a) == look(b) and look(with_plain_number(a)) == look(with_plain_number(b)))
 }
-
-fn spelled(text: Str) -> Text { look(with_plain_number(text)) }

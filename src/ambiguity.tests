@@ -1,7 +1,9 @@
 // Writes a question as a list of draws, and compares what each command does with what comes of
 // looking at every pair of them.
 import server/scenarios { run_command }
+import ./helpers { parse_question }
 import ./main
+import ./search
 
 // Rows that have the same `meaning` are the same to a student.
 table Prompt | text: Str   | meaning: Int {
@@ -10,24 +12,31 @@ table Prompt | text: Str   | meaning: Int {
   other      | "Find 1t."  | 1
 }
 
-table Shown | text: Str | meaning: Int {
-  spaced    | "x - 1"   | 0
-  tight     | "x−1"     | 0
-  mixed     | "1 1/2"   | 1
-  improper  | "11/2"    | 2
+// What follows the number in an answer.
+table Ending | text: Str | meaning: Int {
+  spaced     | " - y"    | 0
+  tight      | "−y"      | 0
+  mixed      | " 1/2"    | 1
+  improper   | "1/2"     | 2
 }
 
-type Worth = Int where 0 <= it <= 2
-data Draw { prompt: Prompt, shown: Shown, worth: Worth, is_fair: Bool = true }
+// An answer shows `thirds` rounded to a whole number, and is worth `hidden` thirds more.
+data Draw { prompt: Prompt, thirds: Thirds, ending: Ending, hidden: Hidden, is_fair: Bool = true }
+type Thirds = Int where 3 <= it <= 5
+type Hidden = Int where 0 <= it <= 3
 type Draws = List<Draw> where 1 <= it.size <= 6
 type Count = Int where 1 <= it <= 4
+
+fn Draw.whole(self) -> Int { (@thirds + 1) / 3 }
+fn Draw.text(self) -> Text { "{@whole()}{@ending.text}" }
 
 fn clash(a: Draw, b: Draw) -> Bool {
   a.is_fair
     and b.is_fair
     and a.prompt.meaning == b.prompt.meaning
-    and a.shown.meaning != b.shown.meaning
-    and a.worth != b.worth
+    and (a.whole(), a.ending.meaning) != (b.whole(), b.ending.meaning)
+    and a.thirds + a.hidden != b.thirds + b.hidden
+    and 3 * a.whole() + a.hidden != 3 * b.whole() + b.hidden
 }
 
 // Returns a formula that picks the kth of the values.
@@ -43,13 +52,13 @@ fn source(draws: [Draw]) -> Text {
       draw k from 0 to {draws.size - 1}
       require {picking(draws.map(draw => if draw.is_fair { "k = k" } else { "k != k" }))}
       ask \{{picking(draws.map(draw => "\"{draw.prompt.text}\""))}}
-      step worth = {picking(draws.map(draw => "{draw.worth}"))}
-        mistake m = -1
+      let ending = {picking(draws.map(draw => "\"{draw.ending.text}\""))}
+      let hidden = {picking(draws.map(draw => "{draw.hidden}/3"))}
+      step x = {picking(draws.map(draw => "{draw.thirds}/3"))}
+        mistake m = 9
           reveals R
-      step shown = {picking(draws.map(draw => "\"{draw.shown.text}\""))}
-        mistake m = "wrong"
-      answer \{shown}
-      compare worth
+      answer \{x to 0 places}\{ending}
+      compare x + hidden
     """
 }
 
@@ -58,7 +67,7 @@ fn compare_with_pairs(draws: [Draw], options: Str) {
   var complaints = List<Text>()
   for a in draws {
     for b in draws.filter(other => clash(a, other)) {
-      complaints.push("in:1: `q` can have the answer `{a.shown.text}` or `{b.shown.text}` with")
+      complaints.push("in:1: `q` can have the answer `{a.text()}` or `{b.text()}` with")
     }
   }
 
@@ -92,9 +101,48 @@ test "a question is refused just when two fair draws are worded alike and answer
 test "two answers can differ though each is the same as a third, whichever is drawn first"
     with scenarios {
   draws = [
-    Draw { prompt: :plain, shown: :spaced, worth: 0 },
-    Draw { prompt: :plain, shown: :tight, worth: 1 },
-    Draw { prompt: :plain, shown: :mixed, worth: 0 },
+    Draw { prompt: :plain, thirds: 3, ending: :spaced, hidden: 0 },
+    Draw { prompt: :plain, thirds: 3, ending: :tight, hidden: 1 },
+    Draw { prompt: :plain, thirds: 3, ending: :mixed, hidden: 0 },
   ]
   compare_with_pairs(draws, "--seed {each(0..12)}")
+}
+
+test "answers are accepted if each pair is the same in a way of its own" with scenarios {
+  draws = [
+    Draw { prompt: :plain, thirds: 3, ending: :spaced, hidden: 0 },
+    Draw { prompt: :plain, thirds: 4, ending: :mixed, hidden: 0 },
+    Draw { prompt: :plain, thirds: 3, ending: :tight, hidden: 1 },
+  ]
+  expect draws.all(a => draws.all(b => not clash(a, b)))
+  compare_with_pairs(draws, "--seed {each(0..12)}")
+}
+
+const counting = `
+  question q
+    draw k from 1 to 20000
+    ask {k}
+    step x = k
+      mistake m = 0
+        reveals R
+    answer {x}
+  `
+
+test "every command looks among the first 10,000 draws, or more if the versions need more"
+    with scenarios {
+  set_time_limit(120s)
+  drawn = search.versions(parse_question(counting), "", 10_001).variants.map(made => made.prompt[0])
+
+  // The nth draw is worded as the first is. If they're the only fair ones, version 2 needs it.
+  (nth, are_only_fair, count, exit_code) =
+    each((10_000, false, 1, 1), (10_001, false, 2, 0), (10_001, true, 1, 0), (10_001, true, 2, 1))
+  is_twin = "k = {drawn[0]} or k = {drawn[nth - 1]}"
+  text = counting.replace(`{k}`, "\{if {is_twin} then 0 else k}")
+    + if are_only_fair { "\nrequire {is_twin}" } else { "" }
+
+  scenarios.run(main.main, autostart: false, files: [("in", text)], () => {
+    for command in ["print", "papers", "key", "check"] {
+      expect run_command("{command} in -n {count}").exit_code == exit_code
+    }
+  })
 }

@@ -5,6 +5,9 @@ import ./search { Tally, Versions, is_exhausted, is_version }
 
 pub type VersionCount = u32 where it >= 1
 
+// How many of each question's draws are looked over, unless its versions need more.
+const survey_size = 10_000
+
 pub data Exam {
   title: Text = "Exam",
   instructions: List<Text> = [],
@@ -16,13 +19,16 @@ pub data Exam {
 // A question, and the line of the file that has its heading.
 pub data Entry { line: Int, question: Question }
 
-pub type Outcome = drawn(Versions) | impossible(Tally)
+pub type Outcome =
+  | drawn(Versions)
+  | impossible(Tally)
+  | ambiguous(Text, Text)  // The correct answers of two draws that are worded alike.
 
 // Whether the versions keep every rule, and are what the search gives for this question by itself.
 pub spec fn are_versions(drawn: Versions, asked: Question, seed: Str, count: VersionCount) -> Bool {
   opaque
 
-  search.versions(asked, seed, count) returns alone
+  search.versions(asked, seed, count, survey_size: survey_size) returns alone
     and identical(alone, drawn)
     and every made in drawn.variants { is_version(made, asked) }
     and (asked.choices_decide or is_settled(drawn.variants))
@@ -36,6 +42,7 @@ pub spec fn is_outcome(outcome: Outcome, asked: Question, seed: Str, count: Vers
     } else {
       tally.tried >= search.default_patience
     }
+    :ambiguous(_, _) => not asked.choices_decide
   }
 }
 
@@ -48,7 +55,15 @@ pub spec fn Exam.has_drawn(self, questions: [Versions]) -> Bool {
 fn draw_one(asked: Question, seed: Str, count: VersionCount) -> Outcome {
   claim is_outcome(result, asked, seed, count)
 
-  :drawn(search.versions(asked, seed, count) catch failure { return :impossible(failure.tally) })
+  drawn = search.versions(asked, seed, count, survey_size: survey_size) catch failure {
+    return :impossible(failure.tally)
+  }
+
+  if not asked.choices_decide and drawn.tally.ambiguity is some((first, second)) {
+    return :ambiguous(first, second)
+  }
+
+  :drawn(drawn)
 }
 
 // Returns an outcome for each question.

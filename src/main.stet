@@ -5,7 +5,7 @@ import ./advice
 import ./exam { Exam, VersionCount, are_versions }
 import ./exam_parser
 import ./printout { is_printout }
-import ./search { Tally, Versions }
+import ./search { Versions }
 
 // Makes versions of a multiple-choice exam, where each wrong choice comes from a named mistake.
 data Options {
@@ -32,14 +32,8 @@ table Exit    | code: u8 {
 
 data Failure { exit: Exit, message: Text }
 
-// How many of each question's draws are looked over for trouble, when printing and when checking.
-const quick_survey = 1_000
-const full_survey = 10_000
-
 // A form feed makes a printer start each page on a new sheet.
 const page_break = "\u{c}\n"
-
-data Reviewed { drawn: Versions, survey: Tally }
 
 fn at_line(file: cli.File, line: Int, message: Str) -> Text { "{file.text()}:{line}: {message}" }
 
@@ -60,15 +54,15 @@ fn load(file: cli.File, options: Options) -> Exam {
 }
 
 // Draws every question, and reports on each that needs attention. It fails if any has no fair draw,
-// so that no paper lacks a question.
-fn draw_questions(file: cli.File, loaded: Exam, survey_size: Int) -> List<Reviewed> {
-  claim if succeeds { loaded.has_drawn(result.map(reviewed => reviewed.drawn)) }
+// so that no paper lacks a question, or if the wording of any doesn't settle its answer.
+fn draw_questions(file: cli.File, loaded: Exam) -> List<Versions> {
+  claim if succeeds { loaded.has_drawn(result) }
 
-  var questions = List<Reviewed>(), problems = List<Text>()
+  var questions = List<Versions>(), problems = List<Text>()
   for at, outcome in take loaded.draw() {
     invariant if problems.is_empty() {
       questions.size == at and every q in 0..at {
-        are_versions(questions[q].drawn, loaded.entries[q].question, loaded.seed, loaded.versions)
+        are_versions(questions[q], loaded.entries[q].question, loaded.seed, loaded.versions)
       }
     }
 
@@ -76,13 +70,14 @@ fn draw_questions(file: cli.File, loaded: Exam, survey_size: Int) -> List<Review
     match take outcome {
       :impossible(tally) =>
         problems.push(at_line(file, entry.line, advice.no_fair_draw(entry, tally)))
+      :ambiguous(first, second) =>
+        problems.push(at_line(file, entry.line, advice.ambiguous(entry, first, second)))
       :drawn(drawn) => {
-        survey = search.survey(entry.question, loaded.seed, max(survey_size, drawn.tally.tried))
-        for warning in advice.warnings(entry, drawn, survey) {
+        for warning in advice.warnings(entry, drawn) {
           io.print_error(at_line(file, entry.line, "warning: {warning}"))
         }
 
-        questions.push(Reviewed { drawn, survey })
+        questions.push(drawn)
       }
     }
   }
@@ -113,15 +108,15 @@ fn print_exam(file: cli.File, options: Options, with_papers: Bool, with_keys: Bo
   }
 
   loaded = load(file, options)
-  questions = draw_questions(file, loaded, quick_survey).map(reviewed => reviewed.drawn)
+  questions = draw_questions(file, loaded)
   print_pages(printout.pages(loaded, questions, with_papers, with_keys))
 }
 
 fn check(file: cli.File, options: Options) {
   loaded = load(file, options)
   var summaries = List<Text>()
-  for at, reviewed in draw_questions(file, loaded, full_survey) {
-    summaries.push(advice.summary(loaded.entries[at], reviewed.survey))
+  for at, drawn in draw_questions(file, loaded) {
+    summaries.push(advice.summary(loaded.entries[at], drawn.tally))
   }
 
   print_pages([summaries.join("\n")])

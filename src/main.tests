@@ -147,6 +147,7 @@ test "a warning doesn't stop the papers, and isn't on them" with scenarios {
 
 test "`choices decide` can stand on any line of a question, and changes nothing that's printed"
     with scenarios {
+  run_as_written()  // The tests above already damage this exam.
   var lines = quiz.lines()
   lines.insert(each(4..=lines.size), "choices decide")
   with_exam(lines.join("\n"), () => {

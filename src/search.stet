@@ -3,11 +3,12 @@ part proofs/search
 
 import random
 import sha256
+import ./ambiguity { AnswerBook, is_settled }
 import ./deck { Deck, deck_size, is_card, is_draw }
 import ./formula { Value, same_values }
 import ./question { Question }
 import ./solution { Unfair }
-import ./variant { Choice, Gist, Variant, is_fair, is_worth_the_same }
+import ./variant { Gist, Variant, is_fair }
 
 // A search gives up after this many useless draws in a row, since a deck can be all but endless.
 pub const default_patience = 200_000
@@ -32,7 +33,7 @@ type Search {
   cards: Deck,
   tally: Tally = Tally {},
   seen: Set<Gist> = Set(),
-  first_answers: Map<List<Text>, Choice> = Map(),  // By wording.
+  answers: AnswerBook = AnswerBook(),
 }
 
 // Whether the version keeps every rule, with values that the question's `draw` lines allow.
@@ -100,6 +101,14 @@ fn Search.try_next(edit self, asked: Question) -> Variant? {
     @seen.keys() == (old @seen).keys()
   }
 
+  claim if @tally.ambiguity is none {
+    old @tally.ambiguity is none and if result is some(found) { @answers.has(found) }
+  }
+
+  claim every earlier: Variant {
+    if (old @answers).has(earlier) { @answers.has(earlier) }
+  }
+
   drawn = @cards.deal() else panic("the caller checked that draws are left")
   @tally.tried += 1
   @tally.has_tried_all = @cards.left.is_zero()
@@ -110,7 +119,7 @@ fn Search.try_next(edit self, asked: Question) -> Variant? {
   }
 
   correct = found.choices[found.correct()]
-  @note_ambiguity(found.prompt, correct)
+  if @tally.ambiguity is none { @tally.ambiguity = @answers.add(found) }
   proof knowing_more(asked, @seen.keys(), found.gist())
   is_new = @seen.add((found.prompt, correct.printed_worth()))
   proof known_adds_nothing(asked, found, @seen.keys())
@@ -119,22 +128,14 @@ fn Search.try_next(edit self, asked: Question) -> Variant? {
   none
 }
 
-// If the wording doesn't settle the answer, a student can't tell which choice is the correct one.
-fn Search.note_ambiguity(edit self, prompt: List<Text>, correct: Choice) {
-  if @tally.ambiguity is not none { return }
-
-  first = @first_answers.get_or_insert(prompt, correct)
-  if first.look != correct.look and not is_worth_the_same(first, correct) {
-    @tally.ambiguity = (first.text, correct.text)
-  }
-}
-
-// Version n has the nth fair draw, so asking for more versions doesn't change the earlier ones.
+// Version n has the nth fair draw, so asking for more versions doesn't change the earlier ones. The
+// search then goes on until it has tried `survey_size` draws, to see how the question behaves.
 pub fn versions(
   asked: Question,
   seed: Str,
   count: Size,
   patience: Int = default_patience,
+  survey_size: Int = 0,
 ) -> Versions fails NoFairDraw {
   require count > 0
   claim if succeeds { result.variants.size == count }
@@ -166,11 +167,23 @@ pub fn versions(
     }
   }
 
+  claim if succeeds and result.tally.ambiguity is none { is_settled(result.variants) }
+  claim if succeeds {
+    if result.tally.has_tried_all {
+      result.tally.tried == deck_size(asked.pools)
+    } else {
+      result.tally.tried >= min(survey_size, patience)
+    }
+  }
+
   var hunt = Search(asked, seed), fair = List<Variant>(), misses = 0
   while fair.size < count and misses < patience and not hunt.tally.has_tried_all {
     invariant hunt.is_of(asked) and misses <= hunt.tally.tried and fair.size <= count
     invariant every made in fair { is_version(made, asked) }
     invariant hunt.seen.keys() == fair.map(made => made.gist())
+    invariant if hunt.tally.ambiguity is none {
+      every made in fair { hunt.answers.has(made) }
+    }
 
     if hunt.try_next(asked) is some(found) {
       fair.push(found)
@@ -182,11 +195,19 @@ pub fn versions(
 
   if fair.is_empty() { fail NoFairDraw { tally: hunt.tally } }
 
+  prove if hunt.tally.ambiguity is none { is_settled(fair) } by {
+    ambiguity.book_is_settled(hunt.answers, fair)
+  }
+
+  if fair.size == count { hunt.survey(asked, survey_size) }
+
   var variants = List<Variant>()
   for version in 0..count {
     invariant variants.size == version
     invariant every i in 0..version {
-      is_version(variants[i], asked) and variants[i].gist() == fair[i % fair.size].gist()
+      is_version(variants[i], asked)
+        and variants[i].prompt == fair[i % fair.size].prompt
+        and variants[i].answer() == fair[i % fair.size].answer()
     }
 
     variants.push(shuffled(asked, fair[version % fair.size], seed, version + 1))
@@ -195,18 +216,19 @@ pub fn versions(
   Versions { variants, different: fair.size, tally: hunt.tally }
 }
 
-// Tries up to `size` draws, in the order that `versions` does, to see how a question behaves.
-pub fn survey(asked: Question, seed: Str, size: Int) -> Tally {
-  claim if result.has_tried_all { result.tried == deck_size(asked.pools) }
+// Goes on until `size` draws have been tried, or none are left.
+fn Search.survey(edit self, asked: Question, size: Int) {
+  proved require @is_of(asked)
+  claim @is_of(asked) and (@tally.has_tried_all or @tally.tried >= size)
+  claim if @tally.ambiguity is none { old @tally.ambiguity is none }
 
-  var hunt = Search(asked, seed)
-  while hunt.tally.tried < size and not hunt.tally.has_tried_all { _ = hunt.try_next(asked) }
-  hunt.tally
+  while @tally.tried < size and not @tally.has_tried_all { _ = @try_next(asked) }
 }
 
 fn shuffled(asked: Question, take made: Variant, seed: Str, version: Int) -> Variant {
   proved require is_version(made, asked)
-  claim is_version(result, asked) and result.gist() == (old made).gist()
+  claim is_version(result, asked)
+  claim result.prompt == (old made).prompt and result.answer() == (old made).answer()
 
   var rng = stream(asked, seed, version)
   made.shuffle(edit rng)

@@ -237,12 +237,6 @@ fn check_distinct(choice: Choice, others: [Choice]) {
   }
 }
 
-pub fn is_worth_the_same(a: Choice, b: Choice) -> Bool {
-  claim result == equal_in_value(a, b)
-
-  are_same_values(a.worth, b.worth) or is_same_once_rounded(a, b)
-}
-
 fn is_same_once_rounded(a: Choice, b: Choice) -> Bool {
   a.rounded_worth is some(x) and b.rounded_worth is some(y) and are_same_values(x, y)
 }
@@ -261,7 +255,7 @@ fn are_same_values(a: [Value], b: [Value]) -> Bool {
 pub fn Variant.shuffle(edit self, edit rng: random.Rng) {
   claim @drawn == old @drawn and @prompt == old @prompt
   claim is_permutation(@choices, old @choices)
-  claim @gist() == (old self).gist()
+  claim @answer() == (old self).answer()
 
   rng.shuffle(edit @choices)
 }
@@ -270,7 +264,7 @@ pub fn Variant.shuffle(edit self, edit rng: random.Rng) {
 pub fn Variant.correct(self) -> Size {
   claim never panics
   claim result < @choices.size and @choices[result].run == :correct
-  claim @gist() == (@prompt, @choices[result].printed_worth())
+  claim @answer() == @choices[result]
 
   @choices.find_where(choice => choice.run == :correct) else panic("one choice is correct")
 }
