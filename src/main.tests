@@ -252,6 +252,68 @@ test "every question that stops the exam is reported in one run" with scenarios 
   })
 }
 
+const interest = `
+  question int
+    draw p from 1,500, 2,000
+    ask What is 10% of ${p}?
+    step x = p / 10
+      mistake m = p * 10 + 1
+        reveals Multiplied.
+    answer ${x}
+  `
+
+const excess = `
+  question int
+    draw p from 1200, 1300
+    ask The excess on a claim of ${p} is capped at $1,000. What is paid?
+    step x = min(p, 1,000)
+      mistake m = p
+        reveals No cap.
+    answer ${x}
+  `
+
+test "a number with a thousands comma is refused, and isn't taken apart" with scenarios {
+  (text, line, spelling) = each((interest, 2, "1,500"), (excess, 4, "1,000"))
+  stderr = "in:{line}: `{spelling}` could be one number or several: "
+    + "drop the comma, or put a space after it\n"
+  with_exam(text, () => {
+    expect run_command("key in -n 1") == CommandResult { exit_code: 1, stderr }
+  })
+}
+
+test "other commas are read as they're written" with scenarios {
+  policy = `
+    versions 1000
+    question cap
+      draw k from 1,2,3  # not 1,000
+      draw p from 400, 600, 700
+      let cap = max(5,1000)
+      ask A policy costs $1,500, and pays up to {"$1,000"}. What does it pay for {k} repairs at ${p} each?
+      step x = min(k * p, cap)
+        mistake no-cap = k * p
+          reveals Ignored the cap of $1,000.
+      answer ${x}
+    `
+  stdout = """
+    Exam
+    Key to version 1 (code 313D2A)
+
+    Answers: 1-B
+
+    1. A policy costs $1,500, and pays up to $1,000. What does it pay for 3 repairs at $700 each?
+
+       A) $2100  [mistake: no-cap]
+          Ignored the cap of $1,000.
+            x = k * p = 3 * 700 = 2100  (should be min(k * p, cap))
+       B) $1000  [correct]
+            x = min(k * p, cap) = min(3 * 700, 1000) = 1000
+
+    """
+  with_exam(policy, () => {
+    expect run_command("key in -n 1") == CommandResult { stdout }
+  })
+}
+
 test "a bad command line or a missing file exits with 2" with scenarios {
   with_exam(quiz, () => {
     expect run_command("papers x")
