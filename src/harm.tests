@@ -199,3 +199,64 @@ test "two amounts in quotes are refused just when they're equal, however they're
   is_alike = look(first.text()) == look(second.text())
   expect (made is none) == (first.value() == second.value() or is_alike)
 }
+
+// Each place where a formula can stand, with X for some numbers and the commas between them.
+const formula_lines: List<Text> = [
+  "draw d from X",
+  "draw d from 7, -X",
+  "draw d from 0 to max(X)",
+  "draw d from 0 to 1 by max(1, X)",
+  "let y = min(X)",
+  "step y = 2^min(X)",
+  "mistake n = min(X)\nreveals R",
+  "require min(X) > 0",
+  "compare X",
+  `ask {min(X)}`,
+  `reveals {min(X) to 2 places}`,
+  `answer {min(X)}`,
+]
+
+// Returns what's wrong with a question that has this line.
+fn complaint(line: Str) -> Text? {
+  answer = if line.starts_with("answer") { "" } else { `answer {x}` }
+  text = "question q\ndraw a1 from 1\nask ?\nstep x = 1\nmistake m = 2\nreveals R\n{line}\n{answer}"
+  _ = question_parser.parse(text.lines()) catch wrong { return "{wrong.offset}: {wrong.message}" }
+  none
+}
+
+type Large = Int where 1000 <= it <= 1_000_000_000_000
+
+test "a number that's written with commas is refused in any formula, and kept in any text" (
+  number: Large,
+  has_cents: Bool,
+) {
+  spelling = number.with_commas() + if has_cents { ".25" } else { "" }
+  for line in formula_lines {
+    expect (complaint(line.replace("X", spelling)) else "").starts_with("6: `{spelling}` could be")
+  }
+
+  for line in ["ask X", "reveals X", `answer X {x}`, `ask {"X"}`, `let y = "X"`, "let y = 1 # X"] {
+    expect complaint(line.replace("X", spelling)) is none
+  }
+}
+
+test "a comma is refused only straight after a number and straight before three digits" {
+  (before, is_number) =
+    each(("1", true), ("1000", true), ("0.5", true), ("1 ", false), ("(1)", false))
+  (after, is_group) = each(
+    ("000", true),
+    ("200.5", true),
+    (" 200", false),
+    ("-200", false),
+    ("2", false),
+    ("20", false),
+    ("2.5", false),
+    ("2000", false),
+  )
+
+  for line in formula_lines {
+    expect (complaint(line.replace("X", "{before},{after}")) is none) != (is_number and is_group)
+  }
+
+  expect complaint("let y = min(a1,{after})") is none
+}
