@@ -2,8 +2,6 @@
 
 ## Open questions about the spec
 
-- **Is `draw p from 1,500, 2,000` a slip?** It's read as the list 1, 500, 2 and 0, with no warning.
-  Refusing it would also refuse `from 100,200,300`.
 - **Is there a most versions?** None is set. The sample takes about 50 KB of memory for each, so a
   mistyped `--versions 4000000` would run out of memory.
 

@@ -100,6 +100,10 @@ In a question:
 exact, while `sqrt(x, 2)` and `round(x, 2)` round to 2 places. Powers are whole numbers. There's no
 π or trigonometry, so write the value that students are told to use, such as 3.14.
 
+Write `1500`, and not `1,500`. In a formula, even one in braces, and on a `draw` or `compare` line, a
+comma is refused if it comes straight after a number and straight before exactly three digits. So a
+list such as `100, 200, 300` needs its spaces. Wording, quotes and comments can have any commas.
+
 **In the text** of `ask`, `reveals` and `answer`, a formula goes in braces. `{{` and `}}` print a brace.
 
 | Write | To print |
@@ -162,8 +166,8 @@ common factor that's canceled from a fraction is checked on every call.
 **Only tested.** The proofs take the first four on trust, so a bug there could make a paper wrong.
 
 - Reading the file and the options, and that editing one question doesn't change how another is read.
-  That includes refusing a given number that a mistake would change, and a `compare` line that sees
-  past what a rounded answer shows.
+  That includes refusing a thousands comma, a given number that a mistake would change, and a
+  `compare` line that sees past what a rounded answer shows.
 - Evaluating formulas, with their powers, roots and rounding, and keeping fractions in lowest terms.
 - Putting values into text.
 - Working out a choice's look and its value, both exact and as it's rounded.

@@ -33,6 +33,7 @@ data Typed { expr: Expr, kind: Kind }
 pub type Reader { input: scan.Scanner, names: read Names, mentions: List<Mention> = [] }
 
 const keywords: List<Text> = ["and", "or", "not", "if", "then", "else"]
+const digit_bytes = ascii_set("0123456789")
 const number_bytes = ascii_set("0123456789.")
 
 pub fn Reader.new(text: Str, names: Names) -> Reader {
@@ -272,12 +273,30 @@ fn Reader.atom(edit self) -> Typed {
   if digits.is_empty() { return @name_or_call() }
 
   number = Number.parse(digits) else fail problem("`{digits}` isn't a number")
+  groups = @digit_groups()
+  if not groups.is_empty() {
+    fail problem(
+      "`{digits}{groups}` could be one number or several: drop the comma, or put a space after it"
+    )
+  }
+
   if @input.peek() is some(next) and is_name_char(next) {
     name = @word()
     fail problem("`*` is needed to multiply, as in `{digits} * {name}`")
   }
 
   Typed { expr: :literal(:number(number)), kind: :number }
+}
+
+// Reads any commas that could mark thousands, with their digits, such as the `,500` of `1,500`.
+fn Reader.digit_groups(edit self) -> Text {
+  start = @input.offset()
+  while @input.rest.strip_prefix(",")?.skip(0, digit_bytes) == 3 {
+    _ = @input.eat(",")
+    @input.skip_while(number_bytes)
+  }
+
+  @input.text_since(start)
 }
 
 fn Reader.name_or_call(edit self) -> Typed {
