@@ -314,6 +314,22 @@ test "other commas are read as they're written" with scenarios {
   })
 }
 
+test "more than 1000 versions are refused, even on a line that an option replaces" with scenarios {
+  with_exam(quiz, () => {
+    expect run_command("papers in --versions 1001") == CommandResult {
+      exit_code: 2,
+      stderr: "exam: --versions must be from 1 to 1000 (see --help)\n",
+    }
+  })
+
+  with_exam(quiz.replace("versions 2", "versions 1001"), () => {
+    expect run_command(each("papers in", "papers in -n 2")) == CommandResult {
+      exit_code: 1,
+      stderr: "in:3: expected a number of versions, from 1 to 1000\n",
+    }
+  })
+}
+
 test "a bad command line or a missing file exits with 2" with scenarios {
   with_exam(quiz, () => {
     expect run_command("papers x")
