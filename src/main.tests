@@ -330,6 +330,38 @@ test "more than 1000 versions are refused, even on a line that an option replace
   })
 }
 
+// Gives each command the count, in the file and then as an option.
+fn try_count(count: Str, is_allowed: Bool) {
+  // With no fair draw, a vast count that gets through can't use up the memory.
+  question = multiple + if is_allowed { "" } else { "\nrequire k > 9" }
+  text = "versions {count}\n{question}"
+  scenarios.run(main, autostart: false, files: [("in", question), ("counted", text)], () => {
+    for command in ["print", "papers", "key", "check"] {
+      for (arguments, exit_code) in [("counted", 1), ("in -n {count}", 2)] {
+        result = run_command("{command} {arguments}")
+        if is_allowed {
+          expect result.exit_code == 0
+          expect command == "check" or result.stdout.contains("ersion {count} (code")
+        } else {
+          expect result.exit_code == exit_code and result.stdout == ""
+          expect result.stderr.contains("from 1 to 1000")
+        }
+      }
+    }
+  })
+}
+
+test "a count is allowed just if it's from 1 to 1000" with scenarios {
+  run_as_written()
+  count = each(-1, 0, 1, 999, 1000, 1001, 9999)
+  try_count("{count}", is_allowed: 1 <= count <= 1000)
+}
+
+test "a count that's too large is told the limit, however many digits it has" (more: List<u8>)
+    with scenarios {
+  try_count("1001" + more.map(byte => "{byte}").join(""), is_allowed: false)
+}
+
 test "a bad command line or a missing file exits with 2" with scenarios {
   with_exam(quiz, () => {
     expect run_command("papers x")
