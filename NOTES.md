@@ -2,8 +2,7 @@
 
 ## Open questions about the spec
 
-- **Is there a most versions?** None is set. The sample takes about 50 KB of memory for each, so a
-  mistyped `--versions 4000000` would run out of memory.
+None.
 
 ## Rules that must always hold
 

@@ -74,7 +74,7 @@ Before the first question, and all optional:
 |-|-|
 | `title TEXT` | The heading of each page. |
 | `instructions TEXT` | A line for the top of each paper. Repeat it for more. |
-| `versions 4` | How many versions to make. The default is 4. |
+| `versions 4` | How many versions to make, from 1 to 1000. The default is 4. `--versions` takes its place and has the same limit, but a line that's over the limit is still refused. |
 | `seed any words` | Change it to draw new numbers for every question. |
 
 In a question:

@@ -3,7 +3,9 @@ import ./ambiguity { is_settled }
 import ./question { Question }
 import ./search { Tally, Versions, is_exhausted, is_version }
 
-pub type VersionCount = u32 where it >= 1
+// Every version is held in memory until it's printed.
+pub const max_versions = 1000
+pub type VersionCount = Int where 1 <= it <= max_versions
 
 // How many of each question's draws are looked over, unless its versions need more.
 const survey_size = 10_000

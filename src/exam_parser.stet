@@ -1,6 +1,6 @@
 // Reads an exam file: a few settings, and then the questions, each of which is read by itself.
 import unicode
-import ./exam { Entry, Exam, VersionCount }
+import ./exam { Entry, Exam, VersionCount, max_versions }
 import ./question_parser { split_line }
 
 pub data BadFile { line: Int, message: Text }
@@ -74,8 +74,10 @@ fn parse_settings(lines: [Str]) -> Exam {
       "title" => settings.title = rest
       "instructions" => settings.instructions.push(rest)
       "seed" => settings.seed = value
-      "versions" => settings.versions = parse_count(value)
-        else fail BadFile { line, message: "expected a number of versions, from 1 up" }
+      "versions" => settings.versions = parse_count(value) else fail BadFile {
+        line,
+        message: "expected a number of versions, from 1 to {max_versions}",
+      }
       else => fail BadFile {
         line,
         message: "expected title, instructions, versions, seed or question, but found `{keyword}`",

@@ -32,7 +32,7 @@ test "no character that could hide or reorder part of a choice is let in" {
 test "a problem is reported with its line in the file" {
   expect complaint("") == "1: the file has no `question` line"
   expect complaint("\nversions {each("0", "-1", "two", "")}")
-    == "2: expected a number of versions, from 1 up"
+    == "2: expected a number of versions, from 1 to 1000"
   expect complaint("seed a\nseed b") == "2: `seed` is given twice"
   expect complaint("draw a from 1 to 2").ends_with("but found `draw`")
   expect complaint("\n\n{equation}\nlet y = z") == "16: `z` isn't defined above this line"

@@ -2,7 +2,7 @@
 import cli
 import io
 import ./advice
-import ./exam { Exam, VersionCount, are_versions }
+import ./exam { Exam, VersionCount, are_versions, max_versions }
 import ./exam_parser
 import ./printout { is_printout }
 import ./search { Versions }
@@ -151,8 +151,14 @@ fn run(options: Options) {
   }
 }
 
+// Of a count that's too long for an Int, cli would only say that it's out of range.
+fn with_limit(take e: cli.Error) -> cli.Error {
+  if e.reason != :invalid or e.name.unquoted() != "--versions" { return e }
+  cli.invalid("exam", "--versions must be from 1 to {max_versions}")
+}
+
 fn main() -> u8 {
-  options = cli.read<Options>("exam") catch e { return cli.report(e) }
+  options = cli.read<Options>("exam") catch e { return cli.report(with_limit(e)) }
   run(options) catch failure {
     io.print_error(failure.message)
     return failure.exit.code

@@ -2,7 +2,7 @@
 # Runs the built program, $PROGRAM, on exams far larger than a class needs.
 set -eu
 
-# 200 questions in 300 versions.
+# 200 questions in the most versions that there can be.
 for n in $(seq 200); do
   cat <<END
 question q$n
@@ -20,9 +20,9 @@ question q$n
   answer x = {x}
 END
 done > long.exam
-"$PROGRAM" print long.exam -n 300 > out
-test "$(grep -c '\[correct\]' out)" = 60000
-test "$(grep -c '\[mistake: ' out)" = 120000
+"$PROGRAM" print long.exam -n 1000 > out
+test "$(grep -c '\[correct\]' out)" = 200000
+test "$(grep -c '\[mistake: ' out)" = 400000
 
 # One question with more choices than there are letters.
 {
