@@ -145,7 +145,8 @@ that finish without a crash, and that there's no crash is only tested.
 - Versions differ in wording or in the value of the correct answer, until the fair draws that were
   found run out.
 - Unless a question says `choices decide`, no two of its versions that are printed together have the
-  same wording and different correct answers. With that line, it's never refused for this.
+  same wording and different correct answers. The program checks this as it draws, and what's proved
+  is that the check misses no pair of versions. With that line, a question is never refused for this.
 - With the same seed and number of versions, a question gets the same numbers and choices whatever
   the other questions are.
 
@@ -170,7 +171,8 @@ common factor that's canceled from a fraction is checked on every call.
   `compare` line that sees past what a rounded answer shows.
 - Evaluating formulas, with their powers, roots and rounding, and keeping fractions in lowest terms.
 - Putting values into text.
-- Working out a choice's look and its value, both exact and as it's rounded.
+- Working out a choice's look and its value, both exact and as it's rounded, and whether two
+  wordings or two correct answers read alike.
 - The lines of working in the key, a paper's instructions, and how its code is worked out.
 - The wording of errors and warnings, and what `check` prints.
 - Noticing different answers to the same wording among the draws that aren't printed, that no other
