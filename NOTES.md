@@ -16,7 +16,11 @@ None.
 7. The same file gives the same papers and key whenever I run it.
 8. Unless a question says `choices decide`, no two of its versions that I print together have the
    same wording and different correct answers.
-9. For the same file and options, the four commands agree on whether the exam is refused.
+9. For the same file and options, the five commands agree on whether the exam is refused.
+10. Every letter is marked as the key to that student's own version marks it, and only if I gave that
+    version's code.
+11. Every answer is counted once: each question's counts add up to the number of students, and the
+    report's three parts and the table agree.
 
 ## Other rules
 
@@ -79,3 +83,16 @@ The file:
   could hide or reorder part of a choice. Tabs and no-break spaces count as spaces.
 - Lines are printed as they're written, and aren't wrapped.
 - Reading stops at the first line that's wrong.
+
+Marking:
+- The exam is read and drawn first, so if it's refused, the answers aren't looked at.
+- Answers that aren't UTF-8 can't be read, which is exit 2, as it is for an exam.
+- In the answers too, tabs and no-break spaces count as spaces. Spaces can stand around a cell's quotes.
+- Two names are the same even if an accent is typed another way. Case counts as a difference, so "Bo"
+  can stand beside "bo". A name is printed as it's typed, even one that begins with = in the table.
+- A version is written in digits alone, so 01 is version 1, and 1.0 is refused.
+- A bad row is reported once, for the first of these that's wrong: its number of cells, its version,
+  its code, its name and its answers. A wrong code is reported on the row that gives it, and not on
+  the rows that leave theirs empty.
+- A quote in a cell that isn't quoted is broken quoting, and so is a CR with no LF outside quotes.
+  The other rows are still checked, but not for a missing code, which the broken row may have.
