@@ -24,3 +24,46 @@ pub const equation = `
     require whole(x)
     answer x = {x}
   `
+
+// Its keys are 1-C 2-A 3-C with the code 759479, 1-B 2-A 3-A with 00B05B, and 1-B 2-C 3-C with 135E69.
+pub const three_questions = `
+  title Quiz
+  versions 3
+  question equation
+    draw a from 2 to 9
+    draw b from 1 to 20
+    draw c from 1 to 40
+    ask Solve {a}x + {b} = {c}.
+    step moved = c - b
+      mistake kept-sign = c + b
+        reveals Moved {b} across without flipping its sign.
+    step x = moved / a
+      mistake multiplied = moved * a
+        reveals Multiplied by {a}.
+        reveals She should have divided.
+    require whole(x) in every choice
+    answer x = {x}
+  question inequality
+    draw b from 1 to 20
+    draw c from 21 to 40
+    ask Solve -x + {b} < {c}.
+    step direction = ">"
+      mistake no-flip = "<"
+        reveals Didn't flip the inequality.
+    step moved = c - b
+      mistake kept-sign = c + b
+        reveals Added {b} to {c}.
+    answer x {direction} {-moved}
+    compare direction, moved
+  question square
+    draw n from 3 to 12
+    ask Work out {n}².
+    step y = n * n
+      mistake doubled = 2 * n
+        reveals Doubled {n}.
+      mistake cubed = n^3
+        reveals Cubed {n}.
+      mistake added-two = n + 2
+        reveals Added 2 to {n}.
+    answer {y}
+  `

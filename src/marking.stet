@@ -1,0 +1,173 @@
+// Marks each student's row against her own paper, or says which rows are bad.
+import unicode
+import ./paper { Paper, letter, letters }
+import ./sheet { BadRow, Row, Sheet }
+import ./solution { Run }
+import ./variant { Variant }
+
+// A row begins with a name, a version and a code.
+const first_answer = 3
+
+// The choice that a student gave the letter of: its place on her paper, and whose answer it is.
+pub data Pick { position: Size, run: Run }
+
+// She has a pick for each question, which is none if she left it unanswered.
+pub data Student { name: Text, version: Size, picks: List<Pick?> }
+
+pub data Refused { rows: List<BadRow> }
+data Fault { message: Text }
+
+// Whether each of the row's letters is taken for the choice that has it on her version's paper.
+spec fn is_marked(student: Student, row: Row, papers: [Paper]) -> Bool {
+  opaque
+
+  0 < student.version <= papers.size
+    and student.picks.size == papers[student.version - 1].questions.size
+    and row.cells.size == 3 + student.picks.size
+    and student.name == row.cells[0]
+    and row.cells[1].parse_digits(10) == student.version
+    and every q, made in papers[student.version - 1].questions {
+      is_pick(student.picks[q], row.cells[3 + q], made)
+    }
+}
+
+spec fn is_pick(pick: Pick?, cell: Str, made: Variant) -> Bool {
+  if cell == "" or cell == "-" {
+    pick is none
+  } else {
+    pick is some(Pick { position, run })
+      and cell.upper_ascii() == letters(position)
+      and position < made.choices.size
+      and run == made.choices[position].run
+  }
+}
+
+// Whether the row has this version, and the code that's printed on that version's paper and key.
+spec fn vouches_for(row: Row, version: Int, papers: [Paper]) -> Bool {
+  row.cells.size > 2
+    and row.cells[1].parse_digits(10) == version
+    and 0 < version <= papers.size
+    and row.cells[2].upper_ascii() == papers[version - 1].code()
+}
+
+// Whether there's a student for each row, in order, and her version's code was given.
+pub spec fn are_marked(students: [Student], given: Sheet, papers: [Paper]) -> Bool {
+  given.broken.is_empty() and students.size == given.rows.size and every at, student in students {
+    is_marked(student, given.rows[at], papers)
+      and any row in given.rows { vouches_for(row, student.version, papers) }
+  }
+}
+
+fn version_in(row: Row) -> Int? { (try row.cells.get(1)).parse_digits(10) }
+fn has_code(row: Row) -> Bool { row.cells.get(2) is some(code) and not code.is_empty() }
+
+// The papers are the exam's versions, in order.
+pub fn mark(given: Sheet, papers: [Paper]) -> List<Student> fails Refused {
+  require papers.size > 0 and papers.all(one => one.questions.size == papers[0].questions.size)
+  claim if succeeds { are_marked(result, given, papers) }
+
+  if given.rows.is_empty() and given.broken.is_empty() {
+    fail Refused { rows: [BadRow { line: 1, message: "the file has no students" }] }
+  }
+
+  codes = papers.map(one => one.code())
+  coded = Set.of(given.rows.filter_map(row => if has_code(row) { version_in(row) } else { none }))
+  var students = List<Student>(), bad = copy given.broken, first_lines = Map<Text, Int>()
+  for at, row in given.rows {
+    invariant if bad.is_empty() {
+      given.broken.is_empty() and students.size == at and every i, student in students {
+        is_marked(student, given.rows[i], papers)
+          and coded.has(student.version)
+          and if has_code(given.rows[i]) { vouches_for(given.rows[i], student.version, papers) }
+      }
+    }
+
+    first_line = first_lines.get_or_insert(unicode.nfc(row.cells[0]), row.line)
+    {
+      check_size(row, papers[0].questions.size)
+      version = checked_version(row, codes)
+
+      // A row with broken quoting may be the one that gives the code.
+      if not coded.has(version) and given.broken.is_empty() {
+        fail fault("no row gives the code of version {version}, which is at the top of its paper")
+      }
+
+      check_name(row, first_line)
+      students.push(Student { name: row.cells[0], version, picks: picks(row, papers[version - 1]) })
+    } catch wrong {
+      bad.push(BadRow { line: row.line, message: wrong.message })
+    }
+  }
+
+  if not bad.is_empty() { fail Refused { rows: bad.sorted_by(row => row.line) } }
+  students
+}
+
+fn fault(take message: Text) -> Fault { Fault { message } }
+
+fn check_size(row: Row, question_count: Size) {
+  expected = first_answer + question_count
+  if row.cells.size != expected {
+    fail fault(
+      "expected {expected} cells, for a name, a version, a code and "
+        + "{question_count.with_noun("answer", "answers")}, but found {row.cells.size}"
+    )
+  }
+}
+
+// The message leaves out the right code, since copying it in would mark her by another paper's key.
+fn checked_version(row: Row, codes: [Text]) -> Size {
+  version = version_in(row) else fail unknown_version(codes.size)
+  if not (1 <= version <= codes.size) { fail unknown_version(codes.size) }
+  if has_code(row) and row.cells[2].upper_ascii() != codes[version - 1] {
+    fail fault(
+      "the code isn't version {version}'s: "
+        + "you may have edited the exam since you printed it, or used another `--seed`"
+    )
+  }
+
+  version
+}
+
+fn unknown_version(count: Size) -> Fault {
+  fault("expected a version from 1 to {count}: if you printed more, give the same `--versions`")
+}
+
+// `first_line` is where the first row with this name begins.
+fn check_name(row: Row, first_line: Int) {
+  name = row.cells[0]
+  if name.is_empty() { fail fault("the name is empty") }
+  if name.contains("\n") { fail fault("the name has a line break") }
+  for char in name.chars {
+    if char.is_unsafe_to_print() {
+      fail fault("the name has the control character U+{Int(char).hex(4).upper_ascii()}")
+    }
+  }
+
+  if first_line != row.line { fail fault("the name is already on line {first_line}") }
+}
+
+fn picks(row: Row, own: Paper) -> List<Pick?> {
+  claim if succeeds {
+    result.size == own.questions.size
+      and every q, made in own.questions { is_pick(result[q], row.cells[3 + q], made) }
+  }
+
+  var found = List<Pick?>()
+  for q, made in own.questions { found.push(pick(row.cells[first_answer + q], made, q + 1)) }
+  found
+}
+
+fn pick(cell: Str, made: Variant, number: Int) -> Pick? {
+  claim if succeeds { is_pick(result, cell, made) }
+
+  if cell.is_empty() or cell == "-" { return none }
+
+  written = cell.upper_ascii()
+  for position, choice in made.choices {
+    if letter(position) == written { return Pick { position, run: choice.run } }
+  }
+
+  last = letter(made.choices.size - 1)
+  fail fault("the answer to question {number} isn't one of its letters, A to {last}")
+}
