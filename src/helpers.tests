@@ -25,7 +25,8 @@ pub const equation = `
     answer x = {x}
   `
 
-// Its keys are 1-C 2-A 3-C with the code 759479, 1-B 2-A 3-A with 00B05B, and 1-B 2-C 3-C with 135E69.
+// Its keys are 1-C 2-A 3-C with the code 759479, 1-B 2-A 3-A with 00B05B, and 1-B 2-C 3-C with
+// 135E69.
 pub const three_questions = `
   title Quiz
   versions 3

@@ -1,11 +1,15 @@
-// The command. It reads one exam file, and writes only to standard output and standard error.
+// The command. It reads an exam and any answers, and writes only to standard output and error.
 import cli
 import io
 import ./advice
 import ./exam { Exam, VersionCount, are_versions, max_versions }
 import ./exam_parser
+import ./marking
+import ./paper
 import ./printout { is_printout }
+import ./report
 import ./search { Versions }
+import ./sheet
 
 // Makes versions of a multiple-choice exam, where each wrong choice comes from a named mistake.
 data Options {
@@ -15,10 +19,11 @@ data Options {
 }
 
 type Command =
-  | print(file: cli.File)   // print the papers, and then their keys
+  | print(file: cli.File)  // print the papers, and then their keys
   | papers(file: cli.File)  // print only the papers
-  | key(file: cli.File)     // print only the keys
-  | check(file: cli.File)   // count each question's fair draws, and say what's wrong with the rest
+  | key(file: cli.File)  // print only the keys
+  | check(file: cli.File)  // count each question's fair draws, and say what's wrong with the rest
+  | mark(file: cli.File, answers: cli.File)  // mark a CSV file of answers, and count the mistakes
 
 Options is cli.Cli {
   versions as "-n --versions N", seed as "--seed TEXT", command as "COMMAND"
@@ -26,6 +31,7 @@ Options is cli.Cli {
 
 table Exit    | code: u8 {
   bad_exam    | 1
+  bad_answers | 1
   unreadable  | 2
   output_lost | 3
 }
@@ -37,11 +43,12 @@ const page_break = "\u{c}\n"
 
 fn at_line(file: cli.File, line: Int, message: Str) -> Text { "{file.text()}:{line}: {message}" }
 
-fn load(file: cli.File, options: Options) -> Exam {
-  text = io.read_text(file.path()) catch e {
-    fail Failure { exit: :unreadable, message: "exam: {e}" }
-  }
+fn contents(file: cli.File) -> Text {
+  io.read_text(file.path()) catch e { fail Failure { exit: :unreadable, message: "exam: {e}" } }
+}
 
+fn load(file: cli.File, options: Options) -> Exam {
+  text = contents(file)
   parsed = exam_parser.parse(text) catch wrong {
     fail Failure { exit: :bad_exam, message: at_line(file, wrong.line, wrong.message) }
   }
@@ -122,15 +129,29 @@ fn check(file: cli.File, options: Options) {
   print_pages([summaries.join("\n")])
 }
 
+fn load_answers(answers: cli.File) -> sheet.Sheet { sheet.parse(contents(answers)) }
+
+fn mark(file: cli.File, answers: cli.File, options: Options) {
+  loaded = load(file, options)
+  papers = paper.collate(draw_questions(file, loaded), loaded.versions)
+  given = load_answers(answers)
+  students = marking.mark(given, papers) catch refused {
+    problems = refused.rows.map(row => at_line(answers, row.line, row.message))
+    fail Failure { exit: :bad_answers, message: problems.join("\n") }
+  }
+
+  print_pages([report.text(loaded, papers, students)])
+}
+
 fn run(options: Options) {
-  // Nothing but the file and the options has a say in what's printed.
+  // Nothing but the files and the options has a say in what's printed.
   claim never uses Random
   claim never uses Clock
   claim never uses Env
-  claim never uses files except [load]
+  claim never uses files except [load, load_answers]
 
   // Each command prints its own pages and nothing else, so `papers` never gives a key away.
-  claim if succeeds and options.command is not :check(_) {
+  claim if succeeds and options.command is not (:check(_) | :mark(_, _)) {
     any load(_, _) returned loaded {
       any pages: List<Text> {
         is_printout(
@@ -148,6 +169,7 @@ fn run(options: Options) {
     :papers(file) => print_exam(file, options, with_papers: true, with_keys: false)
     :key(file) => print_exam(file, options, with_papers: false, with_keys: true)
     :check(file) => check(file, options)
+    :mark(file, answers) => mark(file, answers, options)
   }
 }
 

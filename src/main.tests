@@ -234,7 +234,7 @@ const total = `
 test "wording that doesn't settle the answer stops every command" with scenarios {
   (name, text) = each(("root", root), ("rectangle", rectangle), ("total", total))
   with_exam(text, () => {
-    result = run_command("{each("print", "papers", "key", "check")} in -n 1")
+    result = run_command("{each("print", "papers", "key", "check", "mark in")} in -n 1")
     expect result.exit_code == 1 and result.stdout == ""
     expect result.stderr.starts_with("in:1: `{name}` can have the answer `")
     expect result.stderr.contains("`choices decide`")

@@ -1,0 +1,119 @@
+// These tests run `exam mark` on a simulated machine.
+import server/scenarios { CommandResult, run_command, start_command }
+import ./helpers { three_questions }
+import ./main
+
+fn with_answers(rows: Str, scene: fn()) {
+  files = [("t.exam", three_questions), ("a.csv", rows)]
+  scenarios.run(main.main, autostart: false, files: files.map(x => (x.0, x.1.bytes)), scene)
+}
+
+const class = """
+  name,version,code,1,2,3
+  "Lee, Ann",1,,A,c,C
+  Bo,2,00b05b, a ,B,-
+  Cy,1,759479,B,A,D
+  Dee,3,135E69,B,C,C
+  Ed,3,,,a,B
+
+  """
+
+test "the report" with scenarios {
+  stdout = """
+    Quiz
+
+    Students
+
+    Lee, Ann (version 1): 1/3
+      1-A kept-sign: Moved 20 across without flipping its sign.
+      2-C no-flip: Didn't flip the inequality.
+    Bo (version 2): 0/3
+      1-A kept-sign: Moved 3 across without flipping its sign.
+      2-B kept-sign: Added 4 to 24.
+      3 unanswered
+    Cy (version 1): 1/3
+      1-B multiplied: Multiplied by 4. She should have divided.
+      3-D added-two: Added 2 to 7.
+    Dee (version 3): 3/3
+    Ed (version 3): 0/3
+      1 unanswered
+      2-A no-flip: Didn't flip the inequality.
+      3-B doubled: Doubled 3.
+
+    """
+  with_answers(class, () => {
+    expect run_command("mark t.exam a.csv") == CommandResult { stdout }
+  })
+}
+
+test "the options choose the papers, as they do for `print`" with scenarios {
+  stdout = """
+    Quiz
+
+    Students
+
+    Ann (version 5): 3/3
+    Bo (version 2): 0/3
+      1 unanswered
+      2 unanswered
+      3 unanswered
+
+    """
+  with_answers("Ann,5,3370A1,B,C,D\nBo,2,D79445,-,,", () => {
+    expect run_command("mark t.exam a.csv --seed retake -n 5") == CommandResult { stdout }
+  })
+}
+
+test "a row from another printing, or with no code, refuses the whole run" with scenarios {
+  (rows, start, hint) = each(
+    ("Ann,1,759479,C,A,C\nBo,2,D79445,C,C,D\n", "a.csv:2: ", "--seed"),
+    ("Ann,4,3638C0,B,A,B\n", "a.csv:1: ", "--versions"),
+    ("Ann,1,759479,C,A,C\nBo,2,,B,A,A\n", "a.csv:2: ", "no row gives the code"),
+  )
+
+  with_answers(rows, () => {
+    result = run_command("mark t.exam a.csv")
+    expect result.exit_code == 1 and result.stdout == ""
+    expect result.stderr.starts_with(start) and result.stderr.contains(hint)
+  })
+}
+
+test "every bad row is reported in one run" with scenarios {
+  rows =
+    "name,version,code,1,2,3\nAnn,1,759479,C,A\n\nBo,1,759479,C,A,D\nBo,1,,C,A,C\nCy,1,,D,A,C\n"
+  stderr = """
+    a.csv:2: expected 6 cells, for a name, a version, a code and 3 answers, but found 5
+    a.csv:5: the name is already on line 4
+    a.csv:6: the answer to question 1 isn't one of its letters, A to C
+
+    """
+  with_answers(rows, () => {
+    expect run_command("mark t.exam a.csv") == CommandResult { exit_code: 1, stderr }
+  })
+}
+
+test "`mark` refuses an exam, and warns of one, as `print` does" with scenarios {
+  (line, exit_code) = each(("step z = 2y", 1), ("require n > 12", 1), ("require n = 7", 0))
+  with_answers("Ann,1,759479,C,A,C", () => {
+    scenarios.write_file("t.exam", "{three_questions}\n{line}")
+    (printed, marked) = (run_command("print t.exam"), run_command("mark t.exam a.csv"))
+    expect printed.stderr.starts_with("t.exam:") and marked.stderr.starts_with(printed.stderr)
+    expect printed.exit_code == exit_code
+    if exit_code == 1 { expect marked == printed }
+  })
+}
+
+test "answers that can't be read exit with 2, and output that's lost with 3" with scenarios {
+  with_answers(class, () => {
+    expect run_command("mark t.exam x")
+      == CommandResult { exit_code: 2, stderr: "exam: \"x\": no such file or folder\n" }
+    expect run_command("mark t.exam").exit_code == 2
+
+    scenarios.write_file("latin.csv", concat(["Zo", [0xeb], ",1,759479,C,A,C"]))
+    expect run_command("mark t.exam latin.csv").exit_code == 2
+
+    process = start_command("mark t.exam a.csv")
+    process.close_output()
+    expect process.wait_for_exit(1m) == 3
+  })
+}
