@@ -40,6 +40,19 @@ test "the report" with scenarios {
       2-A no-flip: Didn't flip the inequality.
       3-B doubled: Doubled 3.
 
+    Questions
+
+    1. equation: 1 correct, 1 unanswered
+      kept-sign: 2
+      multiplied: 1
+    2. inequality: 2 correct, 0 unanswered
+      no-flip: 2
+      kept-sign: 1
+    3. square: 2 correct, 1 unanswered
+      doubled: 1
+      added-two: 1
+      cubed: 0
+
     """
   with_answers(class, () => {
     expect run_command("mark t.exam a.csv") == CommandResult { stdout }
@@ -57,6 +70,19 @@ test "the options choose the papers, as they do for `print`" with scenarios {
       1 unanswered
       2 unanswered
       3 unanswered
+
+    Questions
+
+    1. equation: 1 correct, 1 unanswered
+      kept-sign: 0
+      multiplied: 0
+    2. inequality: 1 correct, 1 unanswered
+      no-flip: 0
+      kept-sign: 0
+    3. square: 1 correct, 1 unanswered
+      doubled: 0
+      cubed: 0
+      added-two: 0
 
     """
   with_answers("Ann,5,3370A1,B,C,D\nBo,2,D79445,-,,", () => {

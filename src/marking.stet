@@ -14,6 +14,7 @@ pub data Pick { position: Size, run: Run }
 // She has a pick for each question, which is none if she left it unanswered.
 pub data Student { name: Text, version: Size, picks: List<Pick?> }
 
+pub fn Student.run(self, q: Size) -> Run? { @picks[q]?.run }
 pub fn Student.score(self) -> Size { @picks.count(pick => pick?.run == :correct) }
 
 pub data Refused { rows: List<BadRow> }

@@ -1,11 +1,20 @@
 // Lays out the marks for the teacher.
+import ./counts { QuestionCount, have_sat }
 import ./exam { Exam }
 import ./marking { Student }
 import ./paper { Paper, letter }
+import ./question { Question }
 
 pub fn text(of_exam: Exam, papers: [Paper], students: [Student]) -> Text {
-  "{of_exam.title}\n\nStudents\n\n"
-    + students.map(student => student_text(student, papers[student.version - 1], of_exam)).join("")
+  proved require have_sat(students, of_exam)
+
+  var page = "{of_exam.title}\n\nStudents\n\n"
+  for student in students { page.add(student_text(student, papers[student.version - 1], of_exam)) }
+
+  page.add("\nQuestions\n\n")
+  questions = counts.by_question(of_exam, students)
+  for q, counted in questions { page.add(question_text(q + 1, of_exam.entries[q].question, counted)) }
+  page
 }
 
 fn student_text(student: Student, own: Paper, of_exam: Exam) -> Text {
@@ -23,3 +32,19 @@ fn student_text(student: Student, own: Paper, of_exam: Exam) -> Text {
 
   lines
 }
+
+fn question_text(number: Int, asked: Question, counted: QuestionCount) -> Text {
+  var lines = "{number}. {asked.name}: {counted.correct} correct, {counted.unanswered} unanswered\n"
+  for mistake in ranking(counted.mistakes) {
+    lines.add("  {asked.mistakes[mistake].name}: {counted.mistakes[mistake]}\n")
+  }
+
+  lines
+}
+
+// Returns the counts' positions, with the largest count first. Ties stay in order.
+fn ranking(times: [Size]) -> List<Int> {
+  List.filled_by(times.size, at => at).sorted_by(at => -times[at])
+}
+
+expect ranking([1, 0, 2, 1, 2]) == [2, 4, 0, 3, 1]
