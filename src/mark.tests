@@ -53,6 +53,21 @@ test "the report" with scenarios {
       added-two: 1
       cubed: 0
 
+    Mistakes
+
+    kept-sign: 3 of 9
+      Bo: 2
+      Lee, Ann: 1
+    no-flip: 2 of 5
+      Lee, Ann: 1
+      Ed: 1
+    multiplied: 1 of 4
+      Cy: 1
+    doubled: 1 of 4
+      Ed: 1
+    added-two: 1 of 4
+      Cy: 1
+
     """
   with_answers(class, () => {
     expect run_command("mark t.exam a.csv") == CommandResult { stdout }
@@ -83,6 +98,10 @@ test "the options choose the papers, as they do for `print`" with scenarios {
       doubled: 0
       cubed: 0
       added-two: 0
+
+    Mistakes
+
+    None.
 
     """
   with_answers("Ann,5,3370A1,B,C,D\nBo,2,D79445,-,,", () => {

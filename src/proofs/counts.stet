@@ -38,3 +38,16 @@ proof fn scores_add_up(questions: [QuestionCount], students: [Student]) {
     q => if 0 <= q < questions.size { questions[q].correct } else { 0 },
   )
 }
+
+proof fn total_adds_up(counted: MistakeCount, group: [Offer], students: [Student]) {
+  require is_total_of(counted, group, students)
+  claim counted.by_student.sum() == counted.chosen
+
+  sum_by_rows_or_columns(
+    students,
+    group,
+    (student, offer) => Int(takes(student, offer)),
+    student => group.count(offer => takes(student, offer)),
+    offer => students.count(student => takes(student, offer)),
+  )
+}
