@@ -4,7 +4,7 @@ import ./formula { Value }
 import ./paper { Paper, Item, items_text, layout, letter, letters }
 import ./question { Question }
 import ./reader { Formula }
-import ./solution { slip_on }
+import ./solution { Run, slip_on }
 import ./variant { Choice, Variant }
 import ./wording { substituted }
 
@@ -103,14 +103,16 @@ fn explained(made: Variant, asked: Question) -> Item {
 fn explain(choice: Choice, correct: Choice, asked: Question) -> List<Text> {
   claim explains(result, choice, asked)
 
-  verdict: Text = match choice.run {
+  var lines: List<Text> = ["{choice.text}  [{verdict(choice.run, asked)}]"]
+  lines.extend(choice.reveals)
+  lines + working(choice, correct, asked)
+}
+
+pub fn verdict(run: Run, asked: Question) -> Text {
+  match run {
     :correct => "correct"
     :mistaken(mistake) => "mistake: {asked.mistakes[mistake].name}"
   }
-
-  var lines: List<Text> = ["{choice.text}  [{verdict}]"]
-  lines.extend(choice.reveals)
-  lines + working(choice, correct, asked)
 }
 
 // Writes out the steps. For a wrong choice, that's only those which its mistake changes or upsets.

@@ -4,6 +4,7 @@ import io
 import ./advice
 import ./exam { Exam, VersionCount, are_versions, max_versions }
 import ./exam_parser
+import ./gradebook
 import ./marking
 import ./paper
 import ./printout { is_printout }
@@ -15,8 +16,9 @@ import ./sheet
 data Options {
   versions: VersionCount?,  // how many versions to make, in place of the file's `versions`
   seed: Text?,              // any text, to draw other numbers than the file's `seed` does
+  csv: Bool,                // with `mark`, print only a table for a gradebook
   command: Command,
-}
+} where not csv or command is :mark(_, _), "--csv only goes with `mark`"
 
 type Command =
   | print(file: cli.File)  // print the papers, and then their keys
@@ -140,7 +142,13 @@ fn mark(file: cli.File, answers: cli.File, options: Options) {
     fail Failure { exit: :bad_answers, message: problems.join("\n") }
   }
 
-  print_pages([report.text(loaded, papers, students)])
+  page = if options.csv {
+    gradebook.text(loaded, students)
+  } else {
+    report.text(loaded, papers, students)
+  }
+
+  print_pages([page])
 }
 
 fn run(options: Options) {

@@ -109,6 +109,37 @@ test "the options choose the papers, as they do for `print`" with scenarios {
   })
 }
 
+test "the table" with scenarios {
+  rows = [
+    "\u{feff},,,,,",
+    "Name,Version,Code,Q1,Q2,Q3",
+    `"Lee, Ann",1,759479,A,C,C`,
+    "",
+    `"Zoë ""Z"" Roy","2","00B05B","B","","d"`,
+    `"Bo",2,,-,A,A`,
+    "",
+  ]
+
+  stdout = """
+    name,version,score,equation,inequality,square
+    "Lee, Ann",1,1,mistake: kept-sign,mistake: no-flip,correct
+    "Zoë ""Z"" Roy",2,1,correct,,mistake: cubed
+    Bo,2,2,,correct,correct
+
+    """
+  with_answers(rows.join("\r\n"), () => {
+    expect run_command(each("mark t.exam a.csv --csv", "--csv mark t.exam a.csv"))
+      == CommandResult { stdout }
+  })
+}
+
+test "no other command takes `--csv`" with scenarios {
+  with_answers(class, () => {
+    expect run_command("{each("print", "papers", "key", "check")} t.exam --csv")
+      == CommandResult { exit_code: 2, stderr: "exam: --csv only goes with `mark` (see --help)\n" }
+  })
+}
+
 test "a row from another printing, or with no code, refuses the whole run" with scenarios {
   (rows, start, hint) = each(
     ("Ann,1,759479,C,A,C\nBo,2,D79445,C,C,D\n", "a.csv:2: ", "--seed"),
@@ -133,7 +164,8 @@ test "every bad row is reported in one run" with scenarios {
 
     """
   with_answers(rows, () => {
-    expect run_command("mark t.exam a.csv") == CommandResult { exit_code: 1, stderr }
+    expect run_command("mark t.exam a.csv{each("", " --csv")}")
+      == CommandResult { exit_code: 1, stderr }
   })
 }
 
