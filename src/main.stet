@@ -4,13 +4,10 @@ import io
 import ./advice
 import ./exam { Exam, VersionCount, are_versions, max_versions }
 import ./exam_parser
-import ./gradebook
-import ./marking
-import ./paper
 import ./printout { is_printout }
-import ./report
+import ./results { is_marking }
 import ./search { Versions }
-import ./sheet
+import ./sheet { Sheet }
 
 // Makes versions of a multiple-choice exam, where each wrong choice comes from a named mistake.
 data Options {
@@ -131,21 +128,25 @@ fn check(file: cli.File, options: Options) {
   print_pages([summaries.join("\n")])
 }
 
-fn load_answers(answers: cli.File) -> sheet.Sheet { sheet.parse(contents(answers)) }
+fn load_answers(answers: cli.File) -> Sheet { sheet.parse(contents(answers)) }
 
 fn mark(file: cli.File, answers: cli.File, options: Options) {
-  loaded = load(file, options)
-  papers = paper.collate(draw_questions(file, loaded), loaded.versions)
-  given = load_answers(answers)
-  students = marking.mark(given, papers) catch refused {
-    problems = refused.rows.map(row => at_line(answers, row.line, row.message))
-    fail Failure { exit: :bad_answers, message: problems.join("\n") }
+  claim if succeeds {
+    any load(_, _) returned loaded {
+      any load_answers(_) returned given {
+        any page: Text {
+          is_marking(page, given, loaded, options.csv) and io.printed() == page
+        }
+      }
+    }
   }
 
-  page = if options.csv {
-    gradebook.text(loaded, students)
-  } else {
-    report.text(loaded, papers, students)
+  loaded = load(file, options)
+  questions = draw_questions(file, loaded)
+  given = load_answers(answers)
+  page = results.page(loaded, questions, given, as_table: options.csv) catch refused {
+    problems = refused.rows.map(row => at_line(answers, row.line, row.message))
+    fail Failure { exit: :bad_answers, message: problems.join("\n") }
   }
 
   print_pages([page])
@@ -168,6 +169,16 @@ fn run(options: Options) {
           options.command is not :key(_),
           options.command is not :papers(_),
         ) and io.printed() == pages.join(page_break)
+      }
+    }
+  }
+
+  claim if succeeds and options.command is :mark(_, _) {
+    any load(_, _) returned loaded {
+      any load_answers(_) returned given {
+        any page: Text {
+          is_marking(page, given, loaded, options.csv) and io.printed() == page
+        }
       }
     }
   }
