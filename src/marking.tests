@@ -111,3 +111,29 @@ test "broken quoting is reported among the bad rows, and may hide a code" {
 test "a file needs a student" {
   expect refusals(each("", ",,\n", "name,version,code,1,2,3\n")) == ["1: the file has no students"]
 }
+
+// A row from few enough values that rows often share a name, a version or a code.
+type Few = Int where 0 <= it <= 3
+data Written { name: Few, version: Few, code: Few, answer: Few, is_short: Bool }
+
+test "a row is refused just when it breaks a rule" (class: List<Written>) {
+  names = ["Ann", "Bo", "Cy", ""]
+  codes = ["759479", "00B05B", "135E69", ""]
+  answers = ["A", "c", "-", "D"]
+  var rows = "", expected = List<Text>()
+  for at, row in class {
+    rows.add("{names[row.name]},{row.version + 1},{codes[row.code]},{answers[row.answer]},B")
+    rows.add(if row.is_short { "\n" } else { ",D\n" })
+    is_good = not row.is_short
+      and row.name != 3
+      and class[..at].all(earlier => earlier.name != row.name)
+      and row.version != 3
+      and (row.code == row.version or row.code == 3)
+      and class.any(other => other.version == row.version and other.code != 3)
+      and row.answer != 3
+    if not is_good { expected.push("{at + 1}") }
+  }
+
+  if class.is_empty() { expected.push("1") }
+  expect refusals(rows).map(refusal => copy refusal.cut(':').0) == expected
+}
