@@ -24,6 +24,21 @@ done > long.exam
 test "$(grep -c '\[correct\]' out)" = 200000
 test "$(grep -c '\[mistake: ' out)" = 400000
 
+# Two students for each of those versions: one copies its key, and the other answers only A.
+awk '
+  /^Key to version/ { version = $4; code = substr($6, 1, 6); copied = guessed = "" }
+  /\[correct\]/ { copied = copied "," substr($1, 1, 1); guessed = guessed ",a"; count++ }
+  count == 200 {
+    print "copier " version "," version "," code copied
+    print "guesser " version "," version "," guessed
+    count = 0
+  }
+' out > class.csv
+"$PROGRAM" mark long.exam class.csv -n 1000 > report
+test "$(grep -c '^copier .*: 200/200$' report)" = 1000
+grep -qx "kept-sign: $(grep -c ' A) .*kept-sign' out) of 400000" report
+grep -qx "multiplied: $(grep -c ' A) .*multiplied' out) of 400000" report
+
 # One question with more choices than there are letters.
 {
   printf 'question wide\ndraw a from 1 to 20\nask Copy {a}.\nstep x = a\n'
