@@ -3,7 +3,8 @@
 Makes several versions of a multiple-choice test. You write each question once, with ranges for its
 numbers, conditions on them, and a worked solution in which some steps have a mistaken alternative.
 `exam` draws numbers, and works the solution correctly and then once for each mistake. It prints the
-papers, and a key that says what each wrong choice reveals.
+papers, and a key that says what each wrong choice reveals. Afterward it marks the students' answers,
+and counts their mistakes.
 
 ## Running it
 
@@ -14,11 +15,12 @@ Build it with `stet build -o exam`, and then:
     ./exam key examples/algebra.exam > key.txt
     ./exam check examples/algebra.exam                  # how many draws are fair, and why others aren't
     ./exam print examples/algebra.exam --versions 6 --seed retake
+    ./exam mark examples/algebra.exam answers.csv       # each student's score, and what to teach again
 
 The output is plain text, with a form feed between papers. The same file and options always give the
 same output. A paper and its key carry the same code: if the codes differ, the key is for another
-paper. The exit code is 1 for a problem in the exam, 2 for a bad command line or a file that can't be
-read, and 3 if output was lost.
+paper. The exit code is 1 for a problem in the exam or the answers, 2 for a bad command line or a file
+that can't be read, and 3 if output was lost.
 
 ## A question
 
@@ -58,10 +60,50 @@ rounded number, and no two choices are equal in value or look the same. Other dr
 If a question has no fair draw, nothing is printed, and `exam` counts the reasons.
 
 The exam is also refused if two fair draws of a question have the same wording and different correct
-answers. "Give a number whose square is 9" would mark 3 wrong beside -3. All four commands look for
+answers. "Give a number whose square is 9" would mark 3 wrong beside -3. All five commands look for
 this among a question's first 10,000 draws, or more if the versions needed more, so a rarer case can
 be missed. If the student is meant to need the choices, add `choices decide` to the question. It's
 then up to your conditions to keep the wrong choices wrong.
+
+## Marking
+
+`exam mark FILE ANSWERS` needs the same `--versions` and `--seed` that you printed with. ANSWERS is
+CSV in UTF-8, as a spreadsheet saves it. Each row has a student's name, her version, her paper's code
+and then a cell for each question:
+
+    name,version,code,1,2,3
+    "Lee, Ann",1,4B6639,B,c,-
+    Bo,1,,A,,D
+
+- The heading is optional, and is known by `version` in its second cell. Empty rows are skipped.
+- Spaces at the ends of a cell don't matter, and nor does the case of codes and letters.
+- An empty answer or `-` is unanswered. A correct answer scores 1, and any other 0.
+- A code can be left empty if another row gives it for that version.
+
+**Format the code column as text before you type in it.** A spreadsheet can take a code like 135E69
+for a number and save it as 1.35E+71, or drop the zeros from 004512. Such a row is refused.
+
+Nothing is marked if any row is bad, and each bad row is reported with its line. A row is bad if it
+has the wrong number of cells, a name that's empty, repeated or has a line break or a control
+character, a version that these options don't print, a code that's wrong or that no row gives, or an
+answer that isn't one of its question's letters. So is one with broken quoting, and a file needs at
+least one student. A code covers only what the paper's questions show, so after an edit to a `reveals`
+or to a mistake's name, the marks follow the new key.
+
+The report has three parts:
+
+| Part | A line of it | Under that line |
+|-|-|-|
+| Students | `Bo (version 1): 1/3` | Each answer that didn't score, with what it reveals on her own paper |
+| Questions | `1. equation: 4 correct, 1 unanswered` | How often each of its mistakes was made |
+| Mistakes | `kept-sign: 3 of 7` | Who made it, and how often |
+
+In the last part, a name that's in several questions is one mistake. `3 of 7` means that it was chosen
+3 times, among the 7 letters given for questions that offered it. Mistakes that nobody made are left
+out there. The largest counts come first, and ties are in the order of the exam or of the rows.
+
+With `--csv`, it prints only a table for a gradebook. Each row has a student's name, version and
+score, and then `correct`, `mistake: NAME` or nothing for each question.
 
 ## The language
 
@@ -120,8 +162,9 @@ The last two can follow the others, as in `{x to 1 place with sign}`.
 
 ## What's proved, and what's only tested
 
-The proofs begin with the exam as it has been read, and end at standard output. They're about runs
-that finish without a crash, and that there's no crash is only tested.
+The proofs begin with the exam and the answers as they have been read. They end at standard output,
+except that those for `mark` end at the marks and counts that it lays out. They're about runs that
+finish without a crash, and that there's no crash is only tested.
 
 **Proved of every version of every question:**
 
@@ -161,6 +204,17 @@ that finish without a crash, and that there's no crash is only tested.
 - The compiler checks that the commands use neither the clock, the system's random numbers nor the
   environment.
 
+**Proved of `mark`, when it accepts the answers:**
+
+- There's one student for each row, in order, with that row's name and version. Each letter is taken
+  for the choice that has it on that version's paper, and is correct or a mistake as that version's
+  key says. Only an empty cell or `-` is unanswered.
+- Some row has her version together with that version's code.
+- Each question's counts are those of the students' marks, and add up to the number of students. The
+  scores add up to the questions' correct answers.
+- Each mistake's name is counted once, over just the questions that have it, from the same marks. Its
+  students' counts add up to its own.
+
 Adding, subtracting, multiplying, dividing and comparing two numbers are also proved exact. The
 common factor that's canceled from a fraction is checked on every call.
 
@@ -174,15 +228,19 @@ common factor that's canceled from a fraction is checked on every call.
 - Working out a choice's look and its value, both exact and as it's rounded, and whether two
   wordings or two correct answers read alike.
 - The lines of working in the key, a paper's instructions, and how its code is worked out.
+- Reading the answers' CSV, and just which rows are refused.
+- Laying out the report and the table: that each mark, count and `reveals` is printed in its place,
+  and their order.
 - The wording of errors and warnings, and what `check` prints.
 - Noticing different answers to the same wording among the draws that aren't printed, that no other
-  question is refused for this, and that the four commands refuse the same exams.
+  question is refused for this, and that the five commands refuse the same exams.
 - That draws and shuffles are even, that more versions leave the earlier ones alone, and that a new
   build prints the same papers as an old one.
 
 One test writes small exams at random, and compares their papers and keys with what a separate model
 gets by trying every draw. Another sits 150 papers of the sample from their wording alone, and marks
-them against the printed keys. Operators and functions are compared with floats on small numbers.
+them against the printed keys. A third marks random classes by hand from the printed keys, and compares
+the whole report and table. Operators and functions are compared with floats on small numbers.
 
 Nothing can check that your solution is right, or that a `compare` line says what the answer means.
 "Correct" means the choice that your solution reaches, so if your wording fits another choice too,
