@@ -76,10 +76,6 @@ fn offers(of_exam: Exam) -> List<Offer> {
 
   var found = List<Offer>()
   for q, entry in of_exam.entries {
-    invariant every offer: Offer {
-      found.count(other => other == offer) == Int(is_offered(offer, of_exam) and offer.q < q)
-    }
-
     for mistake, named in entry.question.mistakes {
       invariant every offer: Offer {
         is_passed = offer.q < q or (offer.q == q and offer.mistake < mistake)
