@@ -229,8 +229,8 @@ common factor that's canceled from a fraction is checked on every call.
   wordings or two correct answers read alike.
 - The lines of working in the key, a paper's instructions, and how its code is worked out.
 - Reading the answers' CSV, and just which rows are refused.
-- Laying out the report and the table: that each mark, count and `reveals` is printed in its place,
-  and their order.
+- Each student's own score, and laying out the report and the table: that each mark, count and
+  `reveals` is printed in its place, and their order.
 - The wording of errors and warnings, and what `check` prints.
 - Noticing different answers to the same wording among the draws that aren't printed, that no other
   question is refused for this, and that the five commands refuse the same exams.
