@@ -2,14 +2,19 @@
 
 ## Open questions about the spec
 
-None.
+- With `--choices`, should a draw be printed if a left-out mistake gives one of its wrong choices? The
+  ticket asks for the numbers that I'd get by deleting that mistake's lines, which would print it. But
+  then the choice comes from two of my named mistakes, and the key and `mark` blame one of them for
+  both. That breaks rule 4, which the ticket doesn't name, so for now such a draw is passed over. In
+  the sample, 2/3 + 2/5 gives 4/15 by `kept-numerators` and by `multiplied`, which 3 choices leave out.
 
 ## Rules that must always hold
 
 1. Every question has exactly one correct choice, and the key names it.
 2. No two choices of a question are equal in value.
 3. No two choices of a question look the same when printed.
-4. Each wrong choice comes from exactly one named mistake, and the key names that mistake.
+4. Each wrong choice comes from exactly one named mistake, and the key names that mistake. A mistake
+   that `--choices` leaves out is still a named one.
 5. Editing one question never changes the numbers drawn for another. That includes adding, removing,
    moving and renaming it.
 6. The numbers on a paper come from my ranges and meet my conditions.
@@ -21,6 +26,8 @@ None.
     version's code.
 11. Every answer is counted once: each question's counts add up to the number of students, and the
     report's three parts and the table agree.
+12. With `--choices N`, no question has more than N choices.
+13. Every version of a question offers the same mistakes.
 
 ## Other rules
 
@@ -68,6 +75,15 @@ Mistakes:
   `reveals` or the answer uses it. A mistake may change a `step` that the question shows, so that a
   student can ignore a hint or misread a number.
 - For a wrong choice, the key shows only the steps that the mistake changes or upsets.
+- With `--choices N`, a question offers the first N - 1 mistakes that it names, and leaves out the rest.
+- A draw is passed over if a left-out mistake's answer is equal in value to a wrong choice, or looks
+  the same, whether or not that mistake meets the conditions. `check` counts those draws, and names
+  both mistakes. From the first version that would have had one, the question's numbers differ from
+  those of a copy with the lines deleted.
+- A left-out mistake may give the correct answer, or the same answer as another that's left out. It
+  gives no answer if it leaves a `step`, a `let`, the `answer` or the `compare` without a value.
+- A file that's refused as it's read is refused with any `--choices`, even for a left-out mistake that
+  lacks a `reveals` or would change a given number.
 
 Numbers:
 - A half is rounded away from zero, and a number that rounds to zero is printed without a minus.
