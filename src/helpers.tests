@@ -1,10 +1,16 @@
 import ./formula { Value }
 import ./number { Number }
-import ./question { Question }
+import ./question { ChoiceCount, Question }
 import ./question_parser
 
 pub fn parse_question(text: Str) -> Question {
   question_parser.parse(text.lines()) catch wrong { panic("line {wrong.offset}: {wrong.message}") }
+}
+
+pub fn limited_question(text: Str, choices: ChoiceCount) -> Question {
+  var asked = parse_question(text)
+  asked.limit_choices(choices)
+  asked
 }
 
 pub fn numbers(values: [Int]) -> List<Value> { values.map(value => :number(Number.of_int(value))) }

@@ -10,11 +10,17 @@ import ./wording { Wording }
 // How many lines below the question's heading something is.
 pub type Offset = Size
 
+// How many choices an answer sheet has room for.
+pub const min_choices = 2
+pub const max_choices = 26
+pub type ChoiceCount = Int where min_choices <= it <= max_choices
+
 pub data Question {
   name: Text,
   pools: List<Pool> = [],
   definitions: List<Definition> = [],  // A run works out one value for each, in this order.
-  mistakes: List<Mistake> = [],
+  mistakes: List<Mistake> = [],  // Each of these is offered as a choice.
+  left_out: List<Mistake> = [],  // These aren't. Their positions go on from those of `mistakes`.
   conditions: List<Condition> = [],
   prompt: List<Passage> = [],
   answer: Answer,
@@ -43,6 +49,15 @@ pub data Answer {
   compared: List<Formula>,  // What the answer is worth, whichever way it's written.
   compared_offset: Offset,
   compared_rounded: List<Expr>?,  // The same from the rounded numbers, if the answer shows any.
+}
+
+// Offers only the first mistakes, so that the question has at most `count` choices.
+pub fn Question.limit_choices(edit self, count: ChoiceCount) {
+  claim @mistakes.size == min(old @mistakes.size, count - 1)
+  claim @mistakes + @left_out == old @mistakes + old @left_out
+  claim identical(self, Question { ..old self, mistakes: @mistakes, left_out: @left_out })
+
+  if @mistakes.size >= count { @left_out = @mistakes.split_off(count - 1) + @left_out }
 }
 
 // Returns every formula that can give the definition its value, on one run or another.

@@ -1,4 +1,4 @@
-import ./helpers { equation, numbers, parse_question }
+import ./helpers { equation, limited_question, numbers, parse_question }
 
 fn variant(text: Str, drawn: [Int]) -> Variant { Variant(parse_question(text), numbers(drawn)) }
 fn texts(made: Variant) -> List<Text> { made.choices.map(choice => choice.text) }
@@ -170,4 +170,47 @@ test "a draw is accepted just when whole-number arithmetic says that it's fair" 
       }
     }
   }
+}
+
+test "a limit keeps the mistakes that are named first, and each keeps all of its steps" {
+  text = `
+    question q
+      ask ?
+      step x = 0
+        mistake zebra = 1
+          reveals R
+        mistake apple = 2
+          reveals R
+      step y = x
+        mistake mango = x + 30
+          reveals R
+        mistake zebra = x + 40
+      answer {y}
+    `
+  (limit, choices) = each((2, "0 41"), (3, "0 41 2"), (4, "0 41 2 30"), (26, "0 41 2 30"))
+  asked = limited_question(text, limit)
+  expect (asked.mistakes + asked.left_out).map(named => named.name) == ["zebra", "apple", "mango"]
+  expect texts(Variant(asked, [])).join(" ") == choices
+}
+
+// A question whose correct answer is 1, with two choices. Its mistake `offered` gives 2.
+fn with_left_out(lines: Str, answer: Str = `{x}`) -> Variant {
+  text = "question q\nask ?\nstep x = 1\nmistake offered = 2\nreveals R\n{lines}\nanswer {answer}"
+  Variant(limited_question(text, 2), [])
+}
+
+test "a left-out mistake needn't meet the conditions, have a value or change the answer" {
+  lines = each(
+    "mistake m = -3\nreveals R\nrequire x > 0 in every choice",
+    "mistake m = 3\nreveals R\nrequire 1 / (x - 3) < 0 in every choice",
+    "mistake m = 1 / 0\nreveals R",
+    "mistake m = 9^9^9\nreveals R",
+    "mistake m = 3\nreveals R\nstep y = 1 / (x - 3)",
+    "mistake m = 3\nreveals R\ncompare 1 / (x - 3)",
+    "mistake m = 3\nreveals \{1 / 0}",
+    "mistake m = 1\nreveals R",
+    "mistake m = 3\nreveals R\nmistake n = 3\nreveals R",
+  )
+
+  expect texts(with_left_out(lines)) == ["1", "2"]
 }
