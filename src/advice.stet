@@ -88,8 +88,10 @@ fn reason(entry: Entry, unfair: Unfair) -> Text {
 }
 
 fn describe(entry: Entry, run: Run) -> Text {
+  (offered, left_out) = (entry.question.mistakes[..], entry.question.left_out[..])
   match run {
     :correct => "the correct solution"
-    :mistaken(mistake) => "the mistake `{entry.question.mistakes[mistake].name}`"
+    :mistaken(mistake) if mistake < offered.size => "the mistake `{offered[mistake].name}`"
+    :mistaken(mistake) => "the left-out mistake `{left_out[mistake - offered.size].name}`"
   }
 }

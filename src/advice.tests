@@ -1,4 +1,4 @@
-import ./helpers { equation, parse_question }
+import ./helpers { equation, limited_question, parse_question }
 
 fn entry(text: Str) -> Entry { Entry { line: 1, question: parse_question(text) } }
 
@@ -101,4 +101,27 @@ test "a warning says so if the search gave up before it had tried every draw" {
   asked = entry(narrow)
   expect summary(asked, search.versions(asked.question, "", 1, survey_size: 10).tally)
     .ends_with("9  the same question as another draw\n")
+}
+
+test "a left-out mistake that gives a wrong choice is named, with the one that's offered" {
+  // Only 2/3 + 2/5 has numerators whose sum is their product.
+  text = `
+    question fractions
+      draw a from 1, 2
+      ask Work out {a}/3 + 2/5.
+      step top = 5 * a + 6
+        mistake kept-numerators = a + 2
+          reveals R
+        mistake kept-first = a
+          reveals R
+        mistake multiplied = a * 2
+          reveals R
+      answer {top / 15 as fraction}
+    `
+  asked = Entry { line: 1, question: limited_question(text, 2) }
+  expect summary(asked, search.versions(asked.question, "", 1, survey_size: 10).tally) == """
+    fractions: 2 choices; fair draws: 1 among all 2
+      1  the left-out mistake `multiplied` gives the same value as the mistake `kept-numerators`
+
+    """
 }

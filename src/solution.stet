@@ -85,13 +85,10 @@ fn next_value(definition: Definition, drawn: [Value], run: Run, above: [Value]) 
 }
 
 // Returns a value for each of the question's definitions. `drawn` has one from each of its pools.
-pub fn work(asked: Question, drawn: [Value], run: Run) -> List<Value> fails Unfair {
+pub fn follow_steps(asked: Question, drawn: [Value], run: Run) -> List<Value> fails Unfair {
   claim if succeeds { is_worked(asked, drawn, run, result) }
-  claim if succeeds { meets_conditions(asked, run, result) }
   claim every worked: List<Value> {
-    if is_worked(asked, drawn, run, worked) and meets_conditions(asked, run, worked) {
-      succeeds and result == worked
-    }
+    if is_worked(asked, drawn, run, worked) { succeeds and result == worked }
   }
 
   var values = List<Value>()
@@ -103,6 +100,20 @@ pub fn work(asked: Question, drawn: [Value], run: Run) -> List<Value> fails Unfa
     values.push(next_value(definition, drawn, run, values))
   }
 
+  values
+}
+
+// Follows the steps, and fails unless the run meets its conditions.
+pub fn work(asked: Question, drawn: [Value], run: Run) -> List<Value> fails Unfair {
+  claim if succeeds { is_worked(asked, drawn, run, result) }
+  claim if succeeds { meets_conditions(asked, run, result) }
+  claim every worked: List<Value> {
+    if is_worked(asked, drawn, run, worked) and meets_conditions(asked, run, worked) {
+      succeeds and result == worked
+    }
+  }
+
+  values = follow_steps(asked, drawn, run)
   for condition in asked.conditions {
     if run != :correct and not condition.is_for_every_choice { continue }
     is_met = condition.formula.expr.holds(values) catch reason {

@@ -6,7 +6,7 @@ import ./formula { Value, same_values }
 import ./looks { look }
 import ./numeral { with_plain_number }
 import ./question { Answer, Passage, Question }
-import ./solution { Run, Unfair, is_worked, meets_conditions, undefined, work }
+import ./solution { Run, Unfair, follow_steps, is_worked, meets_conditions, undefined, work }
 
 pub data Choice {
   run: Run,
@@ -64,23 +64,39 @@ pub spec fn is_explained(choice: Choice, asked: Question) -> Bool {
   }
 }
 
+// Whether the choice has the answer's text and value, with its own values filled in.
+pub spec fn is_answer(choice: Choice, answer: Answer) -> Bool {
+  answer.passage.wording.fill(choice.values) returns text
+    and text == choice.text
+    and look(choice.text) == choice.look
+    and worth_of(answer, choice.values) returns worth
+    and worth == choice.worth
+    and rounded_worth_of(answer, choice.values) == choice.rounded_worth
+}
+
 // Whether the choice is the answer that its run reaches from the drawn values.
 pub spec fn is_honest(choice: Choice, asked: Question, drawn: [Value]) -> Bool {
   opaque
 
   is_worked(asked, drawn, choice.run, choice.values)
     and meets_conditions(asked, choice.run, choice.values)
-    and asked.answer.passage.wording.fill(choice.values) returns text
-    and text == choice.text
-    and look(choice.text) == choice.look
-    and worth_of(asked.answer, choice.values) returns worth
-    and worth == choice.worth
-    and rounded_worth_of(asked.answer, choice.values) == choice.rounded_worth
+    and is_answer(choice, asked.answer)
     and is_explained(choice, asked)
 }
 
-// Whether there's an honest choice for each of the question's runs and no other choice, and the
-// prompt shows the values of the correct run.
+// Whether a student on this run reaches an answer that she'd take for the choice.
+pub spec fn leads_to(run: Run, choice: Choice, asked: Question, drawn: [Value]) -> Bool {
+  opaque
+
+  any hers: Choice {
+    is_worked(asked, drawn, run, hers.values)
+      and is_answer(hers, asked.answer)
+      and (equal_in_value(hers, choice) or hers.look == choice.look)
+  }
+}
+
+// Whether there's an honest choice for each of the question's runs and no other choice, no
+// left-out mistake leads to a wrong one, and the prompt shows the values of the correct run.
 pub spec fn Variant.is_of(self, asked: Question) -> Bool {
   @choices.size == asked.mistakes.size + 1
     and every mistake in 0..asked.mistakes.size {
@@ -90,6 +106,11 @@ pub spec fn Variant.is_of(self, asked: Question) -> Bool {
       is_honest(choice, asked, @drawn)
         and if choice.run is :mistaken(mistake) { mistake < asked.mistakes.size }
         and if choice.run == :correct { is_posed(@prompt, asked, choice.values) }
+    }
+    and every mistake in asked.mistakes.size..asked.mistakes.size + asked.left_out.size {
+      every choice in @choices {
+        if choice.run != :correct { not leads_to(:mistaken(mistake), choice, asked, @drawn) }
+      }
     }
 }
 
@@ -139,6 +160,10 @@ pub fn Variant.new(asked: Question, drawn: [Value]) -> Variant fails Unfair {
     choices.push(wrong)
   }
 
+  for mistake in asked.mistakes.size..asked.mistakes.size + asked.left_out.size {
+    check_left_out(asked, drawn, :mistaken(mistake), choices[1..])
+  }
+
   accepted = Variant { drawn, prompt, choices }
   proof accepted_is_fair(accepted, asked, drawn)
   accepted
@@ -150,20 +175,33 @@ fn choose(asked: Question, drawn: [Value], run: Run) -> Choice {
     if choice.run == run and is_honest(choice, asked, drawn) { succeeds and result == choice }
   }
 
-  answer = asked.answer
-  values = work(asked, drawn, run)
+  var choice = answer_from(asked.answer, run, work(asked, drawn, run))
+  if run is :mistaken(mistake) {
+    choice.reveals = fill_all(asked.mistakes[mistake].reveals, run, choice.values)
+  }
+
+  choice
+}
+
+// Students still make a mistake that isn't offered. If it led one to a wrong choice, the key would
+// blame her for another.
+fn check_left_out(asked: Question, drawn: [Value], run: Run, wrong: [Choice]) {
+  claim succeeds == every choice in wrong { not leads_to(run, choice, asked, drawn) }
+
+  // With no value, it leads to no choice.
+  hers = answer_from(asked.answer, run, follow_steps(asked, drawn, run)) catch _ { return }
+  check_distinct(hers, wrong)
+}
+
+// Returns a choice that doesn't yet reveal anything.
+fn answer_from(answer: Answer, run: Run, take values: List<Value>) -> Choice {
   text = fill(answer.passage, run, values)
   worth = worth_of(answer, values) catch reason {
     fail undefined(run, answer.compared_offset, reason)
   }
 
-  reveals: List<Text> = match run {
-    :correct => []
-    :mistaken(mistake) => fill_all(asked.mistakes[mistake].reveals, run, values)
-  }
-
   rounded_worth = rounded_worth_of(answer, values)
-  Choice { run, values, worth, rounded_worth, look: look(text), text, reveals }
+  Choice { run, values, worth, rounded_worth, look: look(text), text, reveals: [] }
 }
 
 fn worth_of(answer: Answer, values: [Value]) -> List<Value> {

@@ -1,4 +1,5 @@
 import ./helpers { equation, limited_question, numbers, parse_question }
+import ./solution { Flaw }
 
 fn variant(text: Str, drawn: [Int]) -> Variant { Variant(parse_question(text), numbers(drawn)) }
 fn texts(made: Variant) -> List<Text> { made.choices.map(choice => choice.text) }
@@ -213,4 +214,34 @@ test "a left-out mistake needn't meet the conditions, have a value or change the
   )
 
   expect texts(with_left_out(lines)) == ["1", "2"]
+}
+
+test "a draw is unfair if a left-out mistake leads to a wrong choice" {
+  offered: Run = :mistaken(0)
+  (formula, answer, flaw) = each(
+    ("2", `{x}`, Flaw.same_value(offered)),
+    ("-2", `{x}` + "\ncompare x^2", Flaw.same_value(offered)),
+    ("2.01", `{x to 1 place}`, Flaw.same_look(offered)),
+    ("362.1", `{x to 0 places}°` + "\ncompare mod(x, 360)", Flaw.same_once_rounded(offered)),
+  )
+
+  // It may come after one that has no value.
+  lines = "mistake stuck = 1 / 0\nreveals R\nmistake m = {formula}\nreveals R"
+  found: Unfair? = {
+    _ = with_left_out(lines, answer)
+    none
+  } catch unfair {
+    unfair
+  }
+
+  expect found == Unfair { run: :mistaken(2), flaw }
+}
+
+test "a left-out mistake can lead to a wrong choice though it breaks a condition or its `reveals`" {
+  (reveals, condition) = each(("R", "require x > 0 in every choice"), (`{1 / (x + 2)}`, ""))
+  lines = "mistake m = -2\nreveals {reveals}\n{condition}"
+  expect with_left_out(lines, `{abs(x)}`) fails Unfair {
+    run: :mistaken(1),
+    flaw: :same_value(:mistaken(0)),
+  }
 }
