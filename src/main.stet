@@ -5,6 +5,7 @@ import ./advice
 import ./exam { Exam, VersionCount, are_versions, max_versions }
 import ./exam_parser
 import ./printout { is_printout }
+import ./question { ChoiceCount, max_choices, min_choices }
 import ./results { is_marking }
 import ./search { Versions }
 import ./sheet { Sheet }
@@ -13,6 +14,7 @@ import ./sheet { Sheet }
 data Options {
   versions: VersionCount?,  // how many versions to make, in place of the file's `versions`
   seed: Text?,              // any text, to draw other numbers than the file's `seed` does
+  choices: ChoiceCount?,    // the most choices that a question offers: later mistakes are left out
   csv: Bool,                // with `mark`, print only a table for a gradebook
   command: Command,
 } where not csv or command is :mark(_, _), "--csv only goes with `mark`"
@@ -25,7 +27,10 @@ type Command =
   | mark(file: cli.File, answers: cli.File)  // mark a CSV file of answers, and count the mistakes
 
 Options is cli.Cli {
-  versions as "-n --versions N", seed as "--seed TEXT", command as "COMMAND"
+  versions as "-n --versions N",
+  seed as "--seed TEXT",
+  choices as "--choices N",
+  command as "COMMAND"
 }
 
 table Exit    | code: u8 {
@@ -48,8 +53,12 @@ fn contents(file: cli.File) -> Text {
 
 fn load(file: cli.File, options: Options) -> Exam {
   text = contents(file)
-  parsed = exam_parser.parse(text) catch wrong {
+  var parsed = exam_parser.parse(text) catch wrong {
     fail Failure { exit: :bad_exam, message: at_line(file, wrong.line, wrong.message) }
+  }
+
+  if options.choices is some(count) {
+    for edit entry in parsed.entries { entry.question.limit_choices(count) }
   }
 
   Exam {
@@ -194,8 +203,12 @@ fn run(options: Options) {
 
 // Of a count that's too long for an Int, cli would only say that it's out of range.
 fn with_limit(take e: cli.Error) -> cli.Error {
-  if e.reason != :invalid or e.name.unquoted() != "--versions" { return e }
-  cli.invalid("exam", "--versions must be from 1 to {max_versions}")
+  if e.reason != :invalid { return e }
+  match e.name.unquoted() {
+    "--versions" => cli.invalid("exam", "--versions must be from 1 to {max_versions}")
+    "--choices" => cli.invalid("exam", "--choices must be from {min_choices} to {max_choices}")
+    else => e
+  }
 }
 
 fn main() -> u8 {
