@@ -426,3 +426,87 @@ test "anything but a whole number from 2 to 26 exits with 2" with scenarios {
     expect run_command("--help").stdout.contains("--choices N")
   })
 }
+
+const class = "Ann,1,15C302,C,C,B,A\nBo,2,9ED238,C,A,B,-\nCy,1,15C302,B,A,A,A\n"
+
+test "`mark` lists only the mistakes that a question offered" with scenarios {
+  stdout = """
+    Quiz
+
+    Students
+
+    Ann (version 1): 2/4
+      1-C perimeter: Found the perimeter.
+      2-C added: Added the tops, and added the bottoms.
+    Bo (version 2): 1/4
+      2-A added: Added the tops, and added the bottoms.
+      3-B doubled: Doubled 7.
+      4 unanswered
+    Cy (version 1): 2/4
+      1-B halved: Halved, as for a triangle.
+      3-A doubled: Doubled 10.
+
+    Questions
+
+    1. area: 1 correct, 0 unanswered
+      perimeter: 1
+      halved: 1
+    2. fractions: 1 correct, 0 unanswered
+      added: 2
+      one-bottom: 0
+    3. square: 1 correct, 0 unanswered
+      doubled: 2
+      cubed: 0
+    4. negative: 2 correct, 1 unanswered
+      kept-sign: 0
+
+    Mistakes
+
+    added: 2 of 3
+      Ann: 1
+      Bo: 1
+    doubled: 2 of 3
+      Bo: 1
+      Cy: 1
+    perimeter: 1 of 3
+      Ann: 1
+    halved: 1 of 3
+      Cy: 1
+
+    """
+  with_exam(quiz, () => {
+    scenarios.write_file("a.csv", class)
+    expect run_command("mark t.exam a.csv --choices 3") == CommandResult { stdout }
+  })
+}
+
+test "`mark` needs the `--choices` that the papers were printed with" with scenarios {
+  with_exam(quiz, () => {
+    scenarios.write_file("a.csv", class)
+    result = run_command("mark t.exam a.csv{each("", " --choices 2", " --choices 4")}")
+    expect result.exit_code == 1 and result.stdout == ""
+    expect result.stderr.count("`--seed` or `--choices`") == 3
+  })
+}
+
+test "a mistake is counted over just the questions that offered it" with scenarios {
+  // `area` names `added` too, but leaves it out.
+  with_exam(quiz, () => {
+    scenarios.write_file("a.csv", "Ann,1,15C302,A,A,B,A\nBo,1,,B,C,B,A\nCy,1,,C,-,B,A\n")
+    expect run_command("mark t.exam a.csv --choices 3").stdout.contains("\nadded: 1 of 2\n")
+    expect run_command("mark t.exam a.csv --choices 3 --csv").stdout == """
+      name,version,score,area,fractions,square,negative
+      Ann,1,4,correct,correct,correct,correct
+      Bo,1,2,mistake: halved,mistake: added,correct,correct
+      Cy,1,2,mistake: perimeter,,correct,correct
+
+      """
+
+    // The sheet's fourth bubble isn't on this paper.
+    scenarios.write_file("a.csv", "Ann,1,15C302,D,A,B,A\n")
+    expect run_command("mark t.exam a.csv --choices 3") == CommandResult {
+      exit_code: 1,
+      stderr: "a.csv:1: the answer to question 1 isn't one of its letters, A to C\n",
+    }
+  })
+}

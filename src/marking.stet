@@ -125,7 +125,7 @@ fn checked_version(row: Row, codes: [Text]) -> Size {
   if has_code(row) and row.cells[2].upper_ascii() != codes[version - 1] {
     fail fault(
       "the code isn't version {version}'s: "
-        + "you may have edited the exam since you printed it, or used another `--seed`"
+        + "you may have edited the exam since you printed it, or used another `--seed` or `--choices`"
     )
   }
 

@@ -39,7 +39,7 @@ test "a code can be left to another row of the same version, above or below" {
 }
 
 const wrong_code: Text = "the code isn't version 2's: "
-  + "you may have edited the exam since you printed it, or used another `--seed`"
+  + "you may have edited the exam since you printed it, or used another `--seed` or `--choices`"
 
 test "a wrong code is refused, even beside the right one" {
   code = each("759479", "B05B", "00B05B0", "OOBO5B", "-")
