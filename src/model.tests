@@ -110,12 +110,13 @@ fn shown(x: Ratio, rounds: Bool) -> Text {
 // A question as its key has it, with each choice followed by what it reveals, in sorted order.
 data Keyed { prompt: Text, choices: List<Text> }
 
-// Returns none if the draw isn't fair.
-fn Plan.keyed(self, a: Ratio, b: Ratio) -> Keyed? {
+// Returns none if the draw isn't fair. Two choices leave out `late`, since it's named second.
+fn Plan.keyed(self, a: Ratio, b: Ratio, has_two_choices: Bool) -> Keyed? {
   if @rounds_prompt and 10 % a.bottom != 0 { return none }
 
   var texts = Set<Text>(), choices = List<Text>()
   for student in Student.all {
+    if student == :late and has_two_choices { continue }
     x = try (if student == :early { @early } else { @first }).apply(a, a, b)
     move = match student {
       :correct => @second
@@ -133,6 +134,11 @@ fn Plan.keyed(self, a: Ratio, b: Ratio) -> Keyed? {
       :early => "{text}  [mistake: early] Went by {x.fraction()}."
       :late => "{text}  [mistake: late] Got {y.fraction()} from {x.fraction()}."
     })
+  }
+
+  // The wrong choice mustn't be where the mistake that's left out would lead too.
+  if has_two_choices and @late.apply(try @first.apply(a, a, b), a, b) is some(y) {
+    if choices[1].starts_with("{shown(y, @rounds_answer)} ") { return none }
   }
 
   Keyed {
@@ -169,17 +175,18 @@ fn read_key(key: Str, paper: Str) -> Keyed {
   Keyed { prompt: lines[5], choices: choices.sorted() }
 }
 
-fn compare_with_model(plan: Plan) {
+fn compare_with_model(plan: Plan, has_two_choices: Bool) {
   draws = plan.draws()
   var fair = List<Keyed>()
   for (a, b) in draws {
-    if plan.keyed(a, b) is some(keyed) { fair.push_unique(keyed) }
+    if plan.keyed(a, b, has_two_choices) is some(keyed) { fair.push_unique(keyed) }
   }
 
   scenarios.run(main.main, autostart: false, files: [("in", plan.source())], () => {
     // One version more than there are fair draws has to use them all, and warn of the repeat.
     count = fair.size + 1
-    result = run_command("print in -n {count}")
+    (option, choices) = if has_two_choices { (" --choices 2", 2) } else { ("", 3) }
+    result = run_command("print in -n {count}{option}")
     if fair.is_empty() {
       expect result.exit_code == 1 and result.stdout == ""
       expect result.stderr.starts_with("in:1: `generated` has no fair draw. Every one was tried:")
@@ -194,13 +201,19 @@ fn compare_with_model(plan: Plan) {
     expect pages.size == 2 * count
     printed = List.filled_by(count, at => read_key(pages[count + at], pages[at]))
     expect fair.all(keyed => printed[..fair.size].has(keyed)) and printed[fair.size] == printed[0]
-    expect run_command("check in -n 1").stdout
-      .starts_with("generated: 3 choices; fair draws: {fair.size} among all {draws.size}\n")
+    expect run_command("check in -n 1{option}").stdout
+      .starts_with("generated: {choices} choices; fair draws: {fair.size} among all {draws.size}\n")
   })
 }
 
 test "the papers and keys have just the draws that a plain model finds fair" (plan: Plan)
     with scenarios {
   set_time_limit(120s)
-  compare_with_model(plan)
+  compare_with_model(plan, has_two_choices: false)
+}
+
+test "with two choices, they have just the draws that the model finds fair" (plan: Plan)
+    with scenarios {
+  set_time_limit(120s)
+  compare_with_model(plan, has_two_choices: true)
 }
