@@ -1,6 +1,6 @@
 // An exam, and the drawing of all its questions.
 import ./ambiguity { is_settled }
-import ./question { Question }
+import ./question { ChoiceCount, Question }
 import ./search { Tally, Versions, is_exhausted, is_version }
 
 // Every version is held in memory until it's printed.
@@ -54,6 +54,25 @@ pub spec fn Exam.has_drawn(self, questions: [Versions]) -> Bool {
     and every q, entry in @entries { are_versions(questions[q], entry.question, @seed, @versions) }
 }
 
+// Whether, however the exam is drawn, no version of a question has more than `count` choices.
+pub spec fn Exam.fits(self, count: Int) -> Bool {
+  opaque
+
+  every questions: List<Versions> {
+    if @has_drawn(questions) {
+      every drawn in questions {
+        every made in drawn.variants { made.choices.size <= count }
+      }
+    }
+  }
+}
+
+pub fn Exam.limit_choices(edit self, count: ChoiceCount) {
+  claim @fits(count)
+
+  for edit entry in @entries { entry.question.limit_choices(count) }
+}
+
 fn draw_one(asked: Question, seed: Str, count: VersionCount) -> Outcome {
   claim is_outcome(result, asked, seed, count)
 
@@ -84,5 +103,22 @@ pub proof fn questions_are_independent(before: Exam, after: Exam, i: Size, j: Si
 
   claim if before.draw() returns first {
     if after.draw() returns second { identical(first[i], second[j]) }
+  }
+}
+
+// No version of a question has a choice from a mistake that another version lacks.
+pub proof fn versions_offer_the_same(
+  drawn: Versions,
+  asked: Question,
+  seed: Str,
+  count: VersionCount,
+) {
+  require are_versions(drawn, asked, seed, count)
+  claim every a in drawn.variants {
+    every b in drawn.variants {
+      every choice in a.choices {
+        any other in b.choices { other.run == choice.run }
+      }
+    }
   }
 }

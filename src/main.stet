@@ -52,20 +52,21 @@ fn contents(file: cli.File) -> Text {
 }
 
 fn load(file: cli.File, options: Options) -> Exam {
+  claim if succeeds and options.choices is some(count) { result.fits(count) }
+
   text = contents(file)
-  var parsed = exam_parser.parse(text) catch wrong {
+  parsed = exam_parser.parse(text) catch wrong {
     fail Failure { exit: :bad_exam, message: at_line(file, wrong.line, wrong.message) }
   }
 
-  if options.choices is some(count) {
-    for edit entry in parsed.entries { entry.question.limit_choices(count) }
-  }
-
-  Exam {
+  var loaded = Exam {
     ..parsed,
     seed: options.seed else parsed.seed,
     versions: options.versions else parsed.versions,
   }
+
+  if options.choices is some(count) { loaded.limit_choices(count) }
+  loaded
 }
 
 // Draws every question, and reports on each that needs attention. It fails if any has no fair draw,
@@ -167,6 +168,11 @@ fn run(options: Options) {
   claim never uses Clock
   claim never uses Env
   claim never uses files except [load, load_answers]
+
+  // Every command keeps to `--choices`.
+  claim if options.choices is some(count) {
+    every load(_, _) returned loaded { loaded.fits(count) }
+  }
 
   // Each command prints its own pages and nothing else, so `papers` never gives a key away.
   claim if succeeds and options.command is not (:check(_) | :mark(_, _)) {

@@ -161,6 +161,12 @@ pub fn Variant.new(asked: Question, drawn: [Value]) -> Variant fails Unfair {
   }
 
   for mistake in asked.mistakes.size..asked.mistakes.size + asked.left_out.size {
+    prove every wrong in choices[1..] {
+      if is_fair(asked, drawn) { not leads_to(:mistaken(mistake), wrong, asked, drawn) }
+    } by {
+      fair_has_one_cause(asked, drawn, mistake, wrong)
+    }
+
     check_left_out(asked, drawn, :mistaken(mistake), choices[1..])
   }
 

@@ -54,3 +54,17 @@ proof fn fair_is_distinct(asked: Question, drawn: [Value], a: Choice, b: Choice)
     has_honest_choice(made, asked, b)
   }
 }
+
+proof fn fair_has_one_cause(asked: Question, drawn: [Value], mistake: Size, wrong: Choice) {
+  require is_honest(wrong, asked, drawn), wrong.run != :correct
+  require asked.mistakes.size <= mistake < asked.mistakes.size + asked.left_out.size
+  claim if is_fair(asked, drawn) { not leads_to(:mistaken(mistake), wrong, asked, drawn) }
+
+  prove every made: Variant {
+    if made.drawn == drawn and made.is_of(asked) {
+      not leads_to(:mistaken(mistake), wrong, asked, drawn)
+    }
+  } by {
+    has_honest_choice(made, asked, wrong)
+  }
+}
