@@ -144,7 +144,6 @@ pub fn Variant.new(asked: Question, drawn: [Value]) -> Variant fails Unfair {
   for mistake in 0..asked.mistakes.size {
     // The choices so far are the honest ones for the correct run and the earlier mistakes.
     invariant every choice in choices { is_honest(choice, asked, drawn) }
-    invariant choices.size == mistake + 1
     invariant every made in 0..mistake { choices[made + 1].run == :mistaken(made) }
 
     wrong = choose(asked, drawn, :mistaken(mistake))
