@@ -48,6 +48,19 @@ grep -qx "multiplied: $(grep -c ' A) .*multiplied' out) of 400000" report
 "$PROGRAM" papers wide.exam -n 1 > out
 grep -q '^   CW) ' out
 
+# The same question cut down to the most choices that there can be, in every version.
+"$PROGRAM" key wide.exam -n 1000 --choices 26 > out 2> err
+test "$(grep -c '^   [A-Z]*) ' out)" = 26000
+test "$(grep -c '\[mistake: m25\]' out)" = 1000
+test "$(grep -c '\[mistake: m26\]' out)" = 0
+awk '
+  /^Key to version/ { version = $4; code = substr($6, 1, 6) }
+  /\[mistake: m25\]/ { print "student " version "," version "," code "," substr($1, 1, 1) }
+' out > class.csv
+"$PROGRAM" mark wide.exam class.csv -n 1000 --choices 26 > report 2> err
+grep -qx 'm25: 1000 of 1000' report
+test "$(grep -c '^  m[0-9]*: ' report)" = 25
+
 # A search that can't succeed ends, even though it can't try every draw.
 cat > endless.exam <<'END'
 question endless
