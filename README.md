@@ -15,6 +15,7 @@ Build it with `stet build -o exam`, and then:
     ./exam key examples/algebra.exam > key.txt
     ./exam check examples/algebra.exam                  # how many draws are fair, and why others aren't
     ./exam print examples/algebra.exam --versions 6 --seed retake
+    ./exam print examples/algebra.exam --choices 3      # for an answer sheet with three bubbles
     ./exam mark examples/algebra.exam answers.csv       # each student's score, and what to teach again
 
 The output is plain text, with a form feed between papers. The same file and options always give the
@@ -65,11 +66,25 @@ this among a question's first 10,000 draws, or more if the versions needed more,
 be missed. If the student is meant to need the choices, add `choices decide` to the question. It's
 then up to your conditions to keep the wrong choices wrong.
 
+## Fitting an answer sheet
+
+All five commands take `--choices N`, where N is from 2 to 26. Each question then offers its correct
+choice and its first N - 1 mistakes, in the order that it first names them, and the rest are left out.
+A name that's under several steps is one mistake. A question with N choices or fewer is unchanged.
+The key, `check` and `mark` describe the choices that are offered.
+
+A left-out mistake needn't meet `require … in every choice`, or even have a value. But its lines are
+still read, and one that's wrong is refused. The numbers, letters and codes are those that you'd get
+by deleting its lines, with one exception: **a draw is passed over if a left-out mistake gives one of
+the wrong choices.** A student who made it would pick that choice, and be blamed for another mistake.
+`check` counts those draws.
+
 ## Marking
 
-`exam mark FILE ANSWERS` needs the same `--versions` and `--seed` that you printed with. ANSWERS is
-CSV in UTF-8, as a spreadsheet saves it. Each row has a student's name, her version, her paper's code
-and then a cell for each question:
+`exam mark FILE ANSWERS` needs the same `--versions`, `--seed` and `--choices` that you printed with.
+So if some students had fewer choices, mark them from a file of their own. ANSWERS is CSV in UTF-8, as
+a spreadsheet saves it. Each row has a student's name, her version, her paper's code and then a cell
+for each question:
 
     name,version,code,1,2,3
     "Lee, Ann",1,4B6639,B,c,-
@@ -95,7 +110,7 @@ The report has three parts:
 | Part | A line of it | Under that line |
 |-|-|-|
 | Students | `Bo (version 1): 1/3` | Each answer that didn't score, with what it reveals on her own paper |
-| Questions | `1. equation: 4 correct, 1 unanswered` | How often each of its mistakes was made |
+| Questions | `1. equation: 4 correct, 1 unanswered` | How often each mistake that it offered was made |
 | Mistakes | `kept-sign: 3 of 7` | Who made it, and how often |
 
 In the last part, a name that's in several questions is one mistake. `3 of 7` means that it was chosen
@@ -168,16 +183,20 @@ finish without a crash, and that there's no crash is only tested.
 
 **Proved of every version of every question:**
 
-- It has exactly one correct choice, one choice for each mistake, and no others.
+- It has exactly one correct choice, one choice for each mistake that the question offers, and no
+  others. So every version offers the same mistakes.
+- With `--choices N`, it has no more than N choices.
 - Its drawn values are ones that the `draw` lines allow: from the list, or between a range's ends and
   a whole number of steps from its start.
 - Its wording is filled in from the same values that its correct choice was worked from, and no
   `to N places` in that wording loses a digit. A `round` that you write there is up to you.
 - Each choice is the answer that's reached by following the steps with just its own mistake, or with
   none. A wrong choice has that mistake's `reveals`, filled in with that student's values.
-- The correct solution meets every condition, and each mistaken one meets those for every choice.
+- The correct solution meets every condition, and each wrong choice's meets those for every choice.
 - No two choices are equal in value, or look the same. The program checks this on each draw, and
   what's proved is that a draw which fails the check is never used.
+- No left-out mistake reaches an answer that's equal in value to a wrong choice, or looks the same.
+  That's checked on each draw too.
 
 **Proved of the search:**
 
@@ -212,7 +231,7 @@ finish without a crash, and that there's no crash is only tested.
 - Some row has her version together with that version's code.
 - Each question's counts are those of the students' marks, and add up to the number of students. The
   scores add up to the questions' correct answers.
-- Each mistake's name is counted once, over just the questions that have it, from the same marks. Its
+- Each mistake's name is counted once, over just the questions that offer it, from the same marks. Its
   students' counts add up to its own.
 
 Adding, subtracting, multiplying, dividing and comparing two numbers are also proved exact. The
@@ -227,6 +246,7 @@ common factor that's canceled from a fraction is checked on every call.
 - Putting values into text.
 - Working out a choice's look and its value, both exact and as it's rounded, and whether two
   wordings or two correct answers read alike.
+- That `--choices` leaves out just the right mistakes, and otherwise prints what deleting them would.
 - The lines of working in the key, a paper's instructions, and how its code is worked out.
 - Reading the answers' CSV, and just which rows are refused.
 - Each student's own score, and laying out the report and the table: that each mark, count and
@@ -240,7 +260,8 @@ common factor that's canceled from a fraction is checked on every call.
 One test writes small exams at random, and compares their papers and keys with what a separate model
 gets by trying every draw. Another sits 150 papers of the sample from their wording alone, and marks
 them against the printed keys. A third marks random classes by hand from the printed keys, and compares
-the whole report and table. Operators and functions are compared with floats on small numbers.
+the whole report and table. A fourth compares `--choices` on random questions with copies that have
+lines deleted. Operators and functions are compared with floats on small numbers.
 
 Nothing can check that your solution is right, or that a `compare` line says what the answer means.
 "Correct" means the choice that your solution reaches, so if your wording fits another choice too,
