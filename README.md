@@ -62,9 +62,10 @@ If a question has no fair draw, nothing is printed, and `exam` counts the reason
 
 The exam is also refused if two fair draws of a question have the same wording and different correct
 answers. "Give a number whose square is 9" would mark 3 wrong beside -3. All five commands look for
-this among a question's first 10,000 draws, or more if the versions needed more, so a rarer case can
-be missed. If the student is meant to need the choices, add `choices decide` to the question. It's
-then up to your conditions to keep the wrong choices wrong.
+this among a question's first 10,000 draws, or more if the versions needed more. So it can be missed
+if it's rare, or if the ranges are so large that a wording seldom comes up twice. If the student is
+meant to need the choices, add `choices decide` to the question. It's then up to your conditions to
+keep the wrong choices wrong.
 
 ## Fitting an answer sheet
 
@@ -177,9 +178,10 @@ The last two can follow the others, as in `{x to 1 place with sign}`.
 
 ## What's proved, and what's only tested
 
-The proofs begin with the exam and the answers as they have been read. They end at standard output,
-except that those for `mark` end at the marks and counts that it lays out. They're about runs that
-finish without a crash, and that there's no crash is only tested.
+The proofs cover what happens after your files have been read. For papers and keys, they go as far as
+the printed text. For `mark`, they stop at the marks and counts, before those are laid out. They say
+what's true of the output when a command succeeds. That a command doesn't crash, or refuse good files,
+is only tested.
 
 **Proved of every version of every question:**
 
@@ -192,25 +194,29 @@ finish without a crash, and that there's no crash is only tested.
   `to N places` in that wording loses a digit. A `round` that you write there is up to you.
 - Each choice is the answer that's reached by following the steps with just its own mistake, or with
   none. A wrong choice has that mistake's `reveals`, filled in with that student's values.
+  It isn't proved that she works from the numbers on the paper. A mistake also changes any `let` that's
+  worked out from its step, and such a question isn't always refused. So work out the numbers that a
+  question gives from the drawn values, and not from a step.
 - The correct solution meets every condition, and each wrong choice's meets those for every choice.
 - No two choices are equal in value, or look the same. The program checks this on each draw, and
   what's proved is that a draw which fails the check is never used.
 - No left-out mistake reaches an answer that's equal in value to a wrong choice, or looks the same.
-  That's checked on each draw too.
+  That's checked on each draw too. A mistake that leaves any `step` or `let` without a value counts as
+  reaching no answer. A left-out mistake can still give the correct answer.
 
 **Proved of the search:**
 
-- A draw is accepted exactly when it's fair.
-- A search that ends having tried every draw has missed no combination that the `draw` lines allow.
+- A draw is passed over as unfair only if it breaks one of the rules above.
+- When it says that it tried every draw, it has missed no combination that the `draw` lines allow.
   So if it found nothing, no draw is fair, and if it found too few, there are no more different ones.
-  Otherwise it gives up only after 200,000 draws or more.
-- Versions differ in wording or in the value of the correct answer, until the fair draws that were
-  found run out.
+  It never gives up before it has tried every draw, or at least 200,000.
+- Versions differ in wording or in the value of the correct answer, unless there are too few different
+  fair draws, or the search has tried 200,000 or more.
 - Unless a question says `choices decide`, no two of its versions that are printed together have the
   same wording and different correct answers. The program checks this as it draws, and what's proved
   is that the check misses no pair of versions. With that line, a question is never refused for this.
-- With the same seed and number of versions, a question gets the same numbers and choices whatever
-  the other questions are.
+- With the same seed, number of versions and `--choices`, a question gets the same numbers and choices
+  whatever the other questions are.
 
 **Proved of what `print`, `papers` and `key` write:**
 
@@ -228,7 +234,8 @@ finish without a crash, and that there's no crash is only tested.
 - There's one student for each row, in order, with that row's name and version. Each letter is taken
   for the choice that has it on that version's paper, and is correct or a mistake as that version's
   key says. Only an empty cell or `-` is unanswered.
-- Some row has her version together with that version's code.
+- Each student's version has its right code on at least one row. If her own row has no code, nothing
+  shows that she sat that paper.
 - Each question's counts are those of the students' marks, and add up to the number of students. The
   scores add up to the questions' correct answers.
 - Each mistake's name is counted once, over just the questions that offer it, from the same marks. Its
@@ -248,10 +255,11 @@ common factor that's canceled from a fraction is checked on every call.
   wordings or two correct answers read alike.
 - That `--choices` leaves out just the right mistakes, and otherwise prints what deleting them would.
 - The lines of working in the key, a paper's instructions, and how its code is worked out.
-- Reading the answers' CSV, and just which rows are refused.
+- Reading the answers' CSV, and just which rows are refused. Answers are taken in the order of their
+  columns, whatever the heading says.
 - Each student's own score, and laying out the report and the table: that each mark, count and
   `reveals` is printed in its place, and their order.
-- The wording of errors and warnings, and what `check` prints.
+- The wording of errors, the warning that versions share their numbers, and what `check` prints.
 - Noticing different answers to the same wording among the draws that aren't printed, that no other
   question is refused for this, and that the five commands refuse the same exams.
 - That draws and shuffles are even, that more versions leave the earlier ones alone, and that a new
@@ -264,6 +272,7 @@ the whole report and table. A fourth compares `--choices` on random questions wi
 lines deleted. Operators and functions are compared with floats on small numbers.
 
 Nothing can check that your solution is right, or that a `compare` line says what the answer means.
-"Correct" means the choice that your solution reaches, so if your wording fits another choice too,
-that's only noticed when another draw with the same wording has a different answer. "Equal in value",
-"look the same" and "different answers" go only as far as NOTES.md says.
+"Correct" means the choice that your solution reaches. If your wording leaves out a number, or fits
+another choice too, that's only noticed when two draws have the same wording and different answers.
+With large ranges it's usually missed, so work one paper yourself. "Equal in value", "look the same"
+and "different answers" go only as far as NOTES.md says.
