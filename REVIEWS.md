@@ -81,3 +81,124 @@ a bug. The worst come first.
 - Files through a link or a pipe, an exam joined to itself, the program's output as its input, and a
   full disk.
 - 1000 versions of a question with 302 fair draws among 12 million: 33 s, 576 MB and a warning.
+
+## 2027-01-07, second review, of e0f1385
+
+This one looked where the review above didn't, and found three bugs. The program wasn't changed, so
+the bug above is still open.
+
+### Bug 1: an `ask` loses its leading spaces, which can make the key wrong
+
+    question loop
+      draw n from 4 to 9
+      ask What does this Python program print?
+      ask total = 0
+      ask for i in range({n}):
+      ask     total += 1
+      ask     total += 10
+      ask print(total)
+      step tens = 10 * n
+        mistake outside = 10
+          reveals Took the second addition to be outside the loop.
+      answer {n + tens}
+
+`exam papers FILE -n 1` exits with 0 and no warning, and prints:
+
+    1. What does this Python program print?
+       total = 0
+       for i in range(4):
+       total += 1
+       total += 10
+       print(total)
+
+       A) 14
+       B) 44
+
+The key has B, and blames A on `outside`, but the paper no longer shows which lines are in the loop.
+A table suffers too: in a row whose first cell is empty, the number moves under the wrong heading.
+
+The two lines should be indented, since NOTES.md says "Lines are printed as they're written". Spaces
+within a line are kept, and README.md's "indentation is free" reads as being about those before the
+keyword. `{"    "}` does print the spaces, but nothing tells the teacher that she needs it.
+
+### Bug 2: "2 1/2" is correct and "1 3/2" is wrong on the same paper
+
+    question mixed
+      ask Work out 1 3/4 + 3/4.
+      step sum = "2 1/2"
+        mistake not-regrouped = "1 3/2"
+          reveals Didn't carry the whole.
+      answer {sum}
+
+`exam key FILE -n 1` exits with 0 and prints `A) 2 1/2  [correct]` and `B) 1 3/2  [mistake: …]`. Both
+are 5/2, so by rule 2 the question should be refused, as it is with "5/2" in place of "1 3/2".
+"1 7/4" beside "2 3/4", and "2 5/5" beside "3", are accepted too. In the other direction, "1 3/2"
+beside "6.5" is refused for having "the same value", though they're 2.5 and 6.5.
+
+### Bug 3: "x ≠ 1/2" is correct and "x ≠ 0.5" is wrong on the same paper
+
+    question domain
+      ask Where is 1/(2x - 1) defined?
+      step where = "x ≠ 1/2"
+        mistake decimal = "x ≠ 0.5"
+          reveals r
+      answer {where}
+
+`exam key FILE -n 1` exits with 0 and prints both choices. It should refuse the question: NOTES.md says
+that a number after "a sign such as = or <" counts by its value, and with `=`, `≤` or `!=` the pair is
+refused. The same pair is also accepted after `≦` and after `= ±`.
+
+### Another way into the open bug above
+
+A condition also sees the changed number, even if nothing else uses that `let`:
+
+    question spend
+      draw n from 3 to 9
+      draw price from 45 to 95 by 5
+      step cost = n * price
+        mistake extra = (n + 3) * price
+          reveals r
+      let budget = 100 * ceil(cost / 100)
+      ask Pens cost {price} cents. You buy {n} with {budget} cents. What do you spend?
+      require cost <= budget in every choice
+      answer {cost} cents
+
+It's accepted, and each of three versions has a wrong choice that's over the budget on the paper, such
+as 650 cents beside "with 500 cents". The file should be refused.
+
+### For the owner to decide
+
+Each of these was seen, with no warning unless it says so. The worst come first.
+
+1. **Different exams can have the same answer letters.** A copy of the sample with a new title and
+   wider ranges had new numbers, and the same `Answers:` line in all three versions. So did two
+   ten-question quizzes, one on adding and one on multiplying, that both had no `seed` and named their
+   questions `q1` to `q10`. A student who recalls last week's letters for her version gets full marks.
+   README.md mentions `seed` only as a way to get new numbers.
+2. **The text around an answer's one value isn't part of its worth.** `answer {base in brackets}²` with
+   a mistake that negates `base` prints `2²` as correct and `(-2)²` as wrong. `compare base^2` catches
+   it, but README.md offers `compare` only for answers with several values.
+3. **`seed Retake #1` and `seed Retake #2` print the same papers,** since `#` begins a comment there.
+   With `--seed`, the two differ.
+4. **Some slips in a range or a number are read as something else.** `draw p from 0.1 to 0.9` is always
+   0.1, and `draw k from 1-9` is always -8, which goes unnoticed if another draw varies. With a decimal
+   comma, `round(n * 0,5)` is always 0.
+5. **Versions can differ only in a person's name,** though unused numbers are left. With six names and
+   four sides for a square, versions 3 and 4 both had side 7.
+6. **One student can be counted twice,** as "Ann Lee" and again with two spaces, or with a byte-order
+   mark in front, as happens when two saved files are joined.
+7. **A question can't be named in Hindi, Tamil or Thai** if the word has a vowel sign or a tone mark.
+   `question गणित` is refused with "a question's name is one word".
+
+### Also tried, with nothing wrong
+
+- 1,500 random questions with mistakes under several steps, against Python trying every draw: the
+  count of fair draws, each choice in six keys, and the arithmetic in 64,552 lines of the keys' working.
+- The correct letters of 1000 versions are even, and follow neither the last question nor the last
+  version.
+- Options that are repeated, empty, joined or not UTF-8; `-`, a folder and an empty file as the exam;
+  and a closed standard output.
+- Names that begin with `#` or have a Unicode line break, and several kinds of bad row in one file.
+  200,000 students took 1 s, and 0.2 s to refuse below a quote that isn't closed.
+- 200 questions in 30 versions, 1000 keys on monthly interest, 60 mistakes, 500 steps, a passage of 200
+  lines and a list of 50,000 words. None took over 6 s.
