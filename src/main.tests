@@ -314,6 +314,70 @@ test "other commas are read as they're written" with scenarios {
   })
 }
 
+const powers = `
+  question negative
+    draw a from -3
+    ask Work out {a}².
+    step s = a^2
+      mistake kept-minus = -(a^2)
+        reveals Took {a}² to be negative.
+    answer {s}
+
+  question fraction
+    draw f from 2/3
+    draw d from 2.5
+    draw b from -4
+    ask Work out {f}^2 + {d}² {b with sign}².
+    step s = f^2
+      mistake top-only = 4 / 3
+        reveals Squared only the top of {f}.
+    answer {s + d^2 - b^2 as fraction}
+  `
+
+test "a negative number or a fraction is in brackets before a power" with scenarios {
+  stdout = """
+    Exam
+    Version 1 (code BF71A5)
+
+    Name: ________________________________________
+
+    1. Work out (-3)².
+
+       A) 9
+       B) -9
+
+    2. Work out (2/3)^2 + 2.5² - 4².
+
+       A) -101/12
+       B) -335/36
+    \u{c}
+    Exam
+    Key to version 1 (code BF71A5)
+
+    Answers: 1-A  2-B
+
+    1. Work out (-3)².
+
+       A) 9  [correct]
+            s = a^2 = (-3)^2 = 9
+       B) -9  [mistake: kept-minus]
+          Took (-3)² to be negative.
+            s = -(a^2) = -((-3)^2) = -9  (should be a^2)
+
+    2. Work out (2/3)^2 + 2.5² - 4².
+
+       A) -101/12  [mistake: top-only]
+          Squared only the top of 2/3.
+            s = 4 / 3 = 4/3  (should be f^2)
+       B) -335/36  [correct]
+            s = f^2 = (2/3)^2 = 4/9
+
+    """
+  with_exam(powers, () => {
+    expect run_command("print in -n 1") == CommandResult { stdout }
+  })
+}
+
 test "more than 1000 versions are refused, even on a line that an option replaces" with scenarios {
   with_exam(quiz, () => {
     expect run_command("papers in --versions 1001") == CommandResult {
