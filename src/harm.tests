@@ -3,6 +3,7 @@
 import ./helpers { numbers, parse_question }
 import ./looks { look }
 import ./question_parser
+import ./reader { Names, Reader }
 import ./search
 import ./variant { Variant }
 
@@ -259,4 +260,57 @@ test "a comma is refused only straight after a number and straight before three 
   }
 
   expect complaint("let y = min(a1,{after})") is none
+}
+
+type Digit = Int where -9 <= it <= 9
+type Bottom = Int where 1 <= it <= 6
+type Exponent = Int where -12 <= it <= 12
+
+const superscripts: List<Text> = ["⁰", "¹", "²", "³", "⁴", "⁵", "⁶", "⁷", "⁸", "⁹"]
+
+fn in_superscript(exponent: Int) -> Text {
+  var text = "{exponent}".replace("-", "⁻")
+  for digit, raised in superscripts { text = text.replace("{digit}", raised) }
+  text
+}
+
+// Works out a line of print as it stands, where a power comes before a minus or a fraction's bar.
+fn worked_out(printed: Str, power: Str, exponent: Int) -> Text {
+  no_names: Names = Map()
+  source = printed.replace(power, "^{exponent}")
+  var input = Reader(source, no_names)
+  input.formula().expr.evaluate([]).exact_text()
+}
+
+test "a power in the wording comes to what the key says, whatever its base" (
+  top: Digit,
+  bottom: Bottom,
+  exponent: Exponent,
+) {
+  plus = if exponent < 0 { "" } else { "⁺" }
+  power = each("^{exponent}", in_superscript(exponent), plus + in_superscript(exponent))
+  base = each(`{a}`, `{a as fraction}`, `{a to 2 places}`, `{a in brackets}`, `({a})`)
+
+  // The power can come from braces too, as it does when it's drawn.
+  written = base + each(power, `{power}`, `{""}` + power)
+  made = accepted(
+    """
+      question q
+      let a = {top} / {bottom}
+      let power = "{power}"
+      ask {written}
+      step x = a^{exponent}
+        mistake m = a^{exponent} + 1
+          reveals {written}
+      answer \{x}
+      """,
+    [],
+  )
+
+  if made is some(version) {
+    expect worked_out(version.prompt[0], power, exponent) == version.choices[0].text
+    expect version.choices[1].reveals == version.prompt
+  } else {
+    expect (top == 0 and exponent <= 0) or (base.contains("places") and 100 * top % bottom != 0)
+  }
 }
