@@ -7,6 +7,8 @@
   then the choice comes from two of my named mistakes, and the key and `mark` blame one of them for
   both. That breaks rule 4, which the ticket doesn't name, so for now such a draw is passed over. In
   the sample, 2/3 + 2/5 gives 4/15 by `kept-numerators` and by `multiplied`, which 3 choices leave out.
+- Should a number get brackets before a superscript letter or bracket too? The ticket names only `^`
+  and superscript digits and signs, so for now `{a}ⁿ` prints -3ⁿ, and needs `in brackets`.
 
 ## Rules that must always hold
 
@@ -92,6 +94,8 @@ Numbers:
   as `9^9^9` can't exhaust memory. A formula can nest about 200 deep.
 - A draw is passed over if `to N places` would round a number in an `ask`. To show a rounded number
   on purpose, write `round(x, N)`.
+- The superscript signs that put a number in brackets are ⁺ and ⁻. A power counts even if it comes
+  from the next braces, as in `{a}{p}` where p is "²". Text in quotes never gets brackets.
 - In the key's working, a long fraction is cut short with "…". On a paper, nothing is.
 
 The file:

@@ -173,6 +173,13 @@ list such as `100, 200, 300` needs its spaces. Wording, quotes and comments can 
 | `{x in brackets}` | `3`, `(-3.5)` or `(1/3)` |
 
 The last two can follow the others, as in `{x to 1 place with sign}`.
+
+In an `ask` or a `reveals`, a number in braces that stands straight before `^` or a superscript digit
+or sign is printed as `in brackets` prints it, unless it's `with sign`. So `{a}²` gives `(-3)²`,
+`(2/3)²` or `2.5²`. An `answer` is printed as you write it. **A power after an answer's braces needs
+`in brackets` and `compare`,** as in `answer {x in brackets}²` with `compare x^2`. Without the first,
+(-2)² is printed as -2², and without the second it can stand beside 2².
+
 [examples/algebra.exam](examples/algebra.exam) has five questions to start from, and
 [NOTES.md](NOTES.md) has the finer rules.
 
@@ -250,7 +257,7 @@ common factor that's canceled from a fraction is checked on every call.
   That includes refusing a thousands comma, a given number that a mistake would change, and a
   `compare` line that sees past what a rounded answer shows.
 - Evaluating formulas, with their powers, roots and rounding, and keeping fractions in lowest terms.
-- Putting values into text.
+- Putting values into text, with brackets before a power.
 - Working out a choice's look and its value, both exact and as it's rounded, and whether two
   wordings or two correct answers read alike.
 - That `--choices` leaves out just the right mistakes, and otherwise prints what deleting them would.

@@ -89,7 +89,7 @@ fn Draft.add(edit self, keyword: Str, rest: Str, offset: Offset) {
     "reveals" => @add_explanation(place, @passage(rest, offset))
     "require" => @add_condition(rest, offset)
     "ask" => @prompt.push(@passage(rest, offset))
-    "answer" => @set_answer(@passage(rest, offset))
+    "answer" => @set_answer(Passage { offset, wording: Wording.parse(rest, @names) })
     "compare" => @set_compared(rest, offset)
     "choices" => {
       @set_choices_decide(rest)
@@ -101,8 +101,9 @@ fn Draft.add(edit self, keyword: Str, rest: Str, offset: Offset) {
   }
 }
 
+// Reads an `ask` or a `reveals`.
 fn Draft.passage(self, text: Str, offset: Offset) -> Passage {
-  Passage { offset, wording: Wording.parse(text, @names) }
+  Passage { offset, wording: Wording { ..Wording.parse(text, @names), brackets_bases: true } }
 }
 
 fn Draft.define(edit self, kind: Kind, take definition: Definition) {

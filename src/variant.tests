@@ -35,6 +35,25 @@ test "the prompt has the correct values, and each `reveals` has those of its own
   ]
 }
 
+test "only a plain number straight before a power is put in brackets, and never in an answer" {
+  (written, printed) = each(
+    (`{a}² {a}^2 {a to 1 place}⁻¹ {a / 2 as fraction}³`, "(-3)² (-3)^2 (-3.0)⁻¹ (-3/2)³"),
+    (`{-a}² {-a / 2}² {a / 100 to 2 places}²`, "3² 1.5² (-0.03)²"),
+    (`{a in brackets}² ({a})² x {a with sign}²`, "(-3)² (-3)² x - 3²"),
+    (`{a} ² {a} ^ 2 {a}x² {a}{-a}² {a}₂ {a}° {a}ⁿ {a}`, "-3 ² -3 ^ 2 -3x² -33² -3₂ -3° -3ⁿ -3"),
+    (`{"-3"}² 2^{a} {a}{{^}}`, `-3² 2^-3 -3{^}`),
+  )
+
+  made = variant(
+    "question q\ndraw a from -3\nask {written}\nstep x = a\nmistake m = 2 / a\nreveals {written}\n"
+      + `answer {x}²`,
+    [-3],
+  )
+
+  expect made.prompt == [printed] and made.choices[1].reveals == [printed]
+  expect texts(made) == ["-3²", "-2/3²"]
+}
+
 test "a draw is unfair if any line that's printed or compared has no value" {
   line = each(`ask {1 / (x - 4)}`, `ask {1 / (x - 4) to 1 place}`, "compare 1 / (x - 4)")
   expect variant("{equation}\n{line}", [3, 5, 17]) fails Unfair {

@@ -3,7 +3,11 @@ import ./formula { Part, Value, max_digits }
 import ./number { Number }
 import ./reader { Formula, Names, Reader, problem }
 
-pub data Wording { pieces: List<Piece> }
+pub data Wording {
+  pieces: List<Piece>,
+  brackets_bases: Bool = false,  // A number before a power is printed as `in brackets` prints it.
+}
+
 pub type Piece = text(Text) | blank(Blank)
 pub data Blank { formula: Formula, notation: Notation = :exact, sign: Sign = :plain }
 
@@ -93,14 +97,34 @@ pub fn Wording.parts(self) -> List<Part> {
 
 pub fn Wording.fill(self, values: [Value]) -> Text {
   var filled = ""
-  for piece in @pieces {
+  for at, piece in @pieces {
     match piece {
       :text(text) => filled.add(text)
-      :blank(blank) => filled.add(blank.show(blank.formula.expr.evaluate(values)))
+      :blank(blank) => {
+        value = blank.formula.expr.evaluate(values)
+        is_base = @brackets_bases and begins_with_power(@pieces[at + 1..], values)
+        filled.add(blank.show(value, is_base))
+      }
     }
   }
 
   filled
+}
+
+// This goes by what's printed, since a power can be drawn from text in quotes.
+fn begins_with_power(pieces: [Piece], values: [Value]) -> Bool {
+  for piece in pieces {
+    next = match piece {
+      :text(text) => text.decode_char(0)
+      :blank(blank) => blank.show(blank.formula.expr.evaluate(values)).decode_char(0)
+    }
+
+    if next is some((char, _)) {
+      return char is '^' | '⁰' | '¹' | '²' | '³' | '⁴'..='⁹' | '⁺' | '⁻'
+    }
+  }
+
+  false
 }
 
 // Whether each blank that has a fixed number of places has enough of them for its number.
@@ -124,7 +148,7 @@ pub fn Wording.rounds(self, values: [Value]) -> Bool {
   false
 }
 
-fn Blank.show(self, value: Value) -> Text {
+fn Blank.show(self, value: Value, is_base: Bool = false) -> Text {
   :number(number) = value else return value.exact_text()
   text = match @notation {
     :exact => number.exact_text()
@@ -134,7 +158,7 @@ fn Blank.show(self, value: Value) -> Text {
 
   // The sign is taken from the text, since a negative number may have been rounded to zero.
   match @sign {
-    :plain => text
+    :plain => if is_base { bracketed(text) } else { text }
     :spelled_out => if text.strip_prefix("-") is some(digits) { "- {digits}" } else { "+ {text}" }
     :bracketed => bracketed(text)
   }
