@@ -378,6 +378,113 @@ test "a negative number or a fraction is in brackets before a power" with scenar
   })
 }
 
+const change = `
+  question change
+    draw n from 3 to 9
+    draw price from 45 to 95 by 5
+    step cost = n * price
+      mistake added = n + price
+        reveals Added the number of pens to the price.
+    let paid = 100 * ceil(cost / 100)
+    let dollars = paid / 100
+    ask Pens cost {price} cents. You buy {n} and pay ${dollars}. What is your change?
+    step change = paid - cost
+    answer {change} cents
+  `
+
+const change_by_step = `
+  question change
+    draw n from 3 to 9
+    draw price from 45 to 95 by 5
+    step cost = n * price
+      mistake added = n + price
+        reveals Added the number of pens to the price.
+    step paid = 100 * ceil(cost / 100)
+    ask Pens cost {price} cents. You buy {n} and pay {paid} cents. What is your change?
+    answer {paid - cost} cents
+  `
+
+const budget = `
+  question spend
+    draw n from 3 to 9
+    draw price from 45 to 95 by 5
+    step cost = n * price
+      mistake extra = (n + 3) * price
+        reveals Counted three more pens.
+    let budget = 100 * ceil(cost / 100)
+    ask Pens cost {price} cents. You buy {n} with {budget} cents. What do you spend?
+    require cost <= budget in every choice
+    answer {cost} cents
+  `
+
+test "an `ask` is refused if it shows what's worked out from a step with a mistake" with scenarios {
+  (text, line) = each(
+    (change, 9),
+    (change.replace(`{dollars}`, `{ceil(cost / 100)}`), 9),
+    (change_by_step, 8),
+    (budget, 8),
+  )
+
+  with_exam(text, () => {
+    for command in ["print in", "papers in --choices 2", "key in -n 1", "check in", "mark in in"] {
+      result = run_command(command)
+      expect result.exit_code == 1 and result.stdout == ""
+      expect result.stderr.starts_with("in:{line}: ")
+      expect result.stderr.ends_with("work it out from the drawn values\n")
+    }
+  })
+}
+
+const hint = `
+  question hint
+    draw r from 3 to 9
+    step pi = 3.14
+      mistake three = 3
+        reveals Ignored the hint.
+    ask Take π as {pi to 2 places}. What is the area of a circle of radius {r} cm?
+    step area = pi * r^2
+      mistake doubled = pi * r * 2
+        reveals Doubled the radius, and didn't square it.
+    answer {area} cm²
+  `
+
+test "an `ask` can show what's worked out from the drawn values, or a step as a hint"
+    with scenarios {
+  stdout = """
+    Exam
+    Key to version 1 (code 6EE4A0)
+
+    Answers: 1-B  2-C
+
+    1. Pens cost 45 cents. You buy 9 and pay $5. What is your change?
+
+       A) 446 cents  [mistake: added]
+          Added the number of pens to the price.
+            cost = n + price = 9 + 45 = 54  (should be n * price)
+            change = paid - cost = 500 - 54 = 446
+       B) 95 cents  [correct]
+            cost = n * price = 9 * 45 = 405
+            change = paid - cost = 500 - 405 = 95
+
+    2. Take π as 3.14. What is the area of a circle of radius 7 cm?
+
+       A) 147 cm²  [mistake: three]
+          Ignored the hint.
+            pi = 3  (should be 3.14)
+            area = pi * r^2 = 3 * 7^2 = 147
+       B) 43.96 cm²  [mistake: doubled]
+          Doubled the radius, and didn't square it.
+            area = pi * r * 2 = 3.14 * 7 * 2 = 43.96  (should be pi * r^2)
+       C) 153.86 cm²  [correct]
+            pi = 3.14
+            area = pi * r^2 = 3.14 * 7^2 = 153.86
+
+    """
+  with_exam(change.replace("ceil(cost", "ceil(n * price") + "\n\n" + hint, () => {
+    expect run_command("key in -n 1") == CommandResult { stdout }
+  })
+}
+
 test "more than 1000 versions are refused, even on a line that an option replaces" with scenarios {
   with_exam(quiz, () => {
     expect run_command("papers in --versions 1001") == CommandResult {
