@@ -62,6 +62,74 @@ test "every student works from the number that the question gives" {
   }
 }
 
+// A `let` or a `step` that adds two of the values above it. A mistake under a step takes any of
+// those values and adds 1000, which is more than a correct one reaches, so no change cancels out.
+data Link { is_step: Bool, left: Few, right: Few, slips: [Few?; 2] }
+type Few = Int where 0 <= it <= 5
+type Chain = List<Link> where 1 <= it.size <= 5
+
+// Returns the position of the value that the mistake starts from, if it's under this link.
+fn Link.slip(self, mistake: Int) -> Int? {
+  if @is_step { @slips[mistake] } else { none }
+}
+
+fn Link.sum(self, above: [Int]) -> Int { above[@left % above.size] + above[@right % above.size] }
+
+// The drawn value is v0, and the links are v1, v2 and so on.
+fn chain_source(chain: [Link], shown: Str) -> Text {
+  var text = "question q\ndraw v0 from 5\n"
+  for at, link in chain {
+    size = at + 1
+    text.add(if link.is_step { "step" } else { "let" })
+    text.add(" v{size} = v{link.left % size} + v{link.right % size}\n")
+    for mistake in 0..2 {
+      if link.slip(mistake) is some(from) {
+        text.add("mistake m{mistake} = v{from % size} + 1000\n")
+      }
+    }
+  }
+
+  text
+    + "ask \{{shown}}\nstep x = 0\nmistake m0 = 1\nreveals R\nmistake m1 = 2\nreveals R\nanswer \{x}"
+}
+
+fn chain_values(chain: [Link], mistake: Int?) -> List<Int> {
+  var values: List<Int> = [5]
+  for link in chain {
+    slip = if mistake is some(made) { link.slip(made) } else { none }
+    values.push(
+      if slip is some(from) { values[from % values.size] + 1000 } else { link.sum(values) }
+    )
+  }
+
+  values
+}
+
+test "a question is refused just when a mistake would change what it shows, from another line" (
+  chain: Chain,
+) {
+  at = each(0..chain.size)
+  (shown, is_itself) = each(
+    ("X", true),
+    ("(X) as fraction in brackets", true),
+    ("X to 2 places with sign", true),
+    ("X + v0", false),
+    ("round(X)", false),
+    (`if X > 999 then "large" else "small"`, false),
+  )
+
+  on_paper = chain_values(chain, none)[at + 1]
+  is_changed = [0, 1].any(mistake => {
+    hers = chain_values(chain, mistake)
+
+    // She may ignore a hint, but if she does its step correctly she has to get what it says.
+    (if is_itself { chain[at].sum(hers[..at + 1]) } else { hers[at + 1] }) != on_paper
+  })
+
+  made = accepted(chain_source(chain, shown.replace("X", "v{at + 1}")), [5])
+  expect (made is none) == is_changed
+}
+
 // Ways to print the two roots p and q to one place.
 table Printing | braces: Str                          | first: Str     | second: Str {
   places       | `{p to 1 place} or {q to 1 place}`   | "p"            | "q"
