@@ -30,6 +30,7 @@
     report's three parts and the table agree.
 12. With `--choices N`, no question has more than N choices.
 13. Every version of a question offers the same mistakes.
+14. No mistake changes a number that the question shows, unless it's written under that very step.
 
 ## Other rules
 
@@ -73,9 +74,9 @@ Mistakes:
 - Mistakes are never combined, so a student who makes two could land on any choice.
 - A mistake gives the same kind of value as its step, and can't use that step's own name.
 - A `reveals` is filled in with the values of the student who made the mistake.
-- A `let` that the question shows is refused if a mistake could change it and the solution, a
-  `reveals` or the answer uses it. A mistake may change a `step` that the question shows, so that a
-  student can ignore a hint or misread a number.
+- What an `ask` shows is worked out from a step if its formula names that step, or names something
+  that's worked out from it. So `{0 * cost}` is refused too, as is text, or a `let` that only renames
+  the step. For a step that's shown as a hint, only its correct formula counts, and not its mistakes'.
 - For a wrong choice, the key shows only the steps that the mistake changes or upsets.
 - With `--choices N`, a question offers the first N - 1 mistakes that it names, and leaves out the rest.
 - A draw is passed over if a left-out mistake's answer is equal in value to a wrong choice, or looks

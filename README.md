@@ -67,6 +67,13 @@ if it's rare, or if the ranges are so large that a wording seldom comes up twice
 meant to need the choices, add `choices decide` to the question. It's then up to your conditions to
 keep the wrong choices wrong.
 
+**Work out what a question shows from the drawn values.** A student reads those numbers off the paper,
+so her mistake mustn't change them. The file is refused, at the `ask` line, if anything that it shows is
+worked out, however indirectly, from a step that has a mistake under it. `--choices` makes no
+difference. You can show such a step itself, in any format, as a hint that a student can ignore, unless
+it's worked out from another such step. A number that you work out twice, once for the wording and once
+from a step, can't be noticed: the solution has to use the one that's shown.
+
 ## Fitting an answer sheet
 
 All five commands take `--choices N`, where N is from 2 to 26. Each question then offers its correct
@@ -141,7 +148,7 @@ In a question:
 |-|-|
 | `question NAME` | Begins a question. Its numbers depend on its name, and not on its place. |
 | `draw a from 1 to 9` | Draws a value. Also `from 0.5 to 3 by 0.25`, `from 2, 3, 5` or `from "Ann", "Bo"`. |
-| `let c = a * b` | Works out a value that isn't a step of the solution. If the question shows it, work it out from the drawn values, so that no mistake changes it. |
+| `let c = a * b` | Works out a value that isn't a step of the solution. |
 | `ask TEXT` | A line of the question. Repeat it for more. |
 | `step x = c / a` | A step of the solution. |
 | `mistake NAME = c * a` | What a student might do in place of the step above. The later steps carry on from her value. If one mistake changes several steps, put its name under each. |
@@ -201,9 +208,7 @@ is only tested.
   `to N places` in that wording loses a digit. A `round` that you write there is up to you.
 - Each choice is the answer that's reached by following the steps with just its own mistake, or with
   none. A wrong choice has that mistake's `reveals`, filled in with that student's values.
-  It isn't proved that she works from the numbers on the paper. A mistake also changes any `let` that's
-  worked out from its step, and such a question isn't always refused. So work out the numbers that a
-  question gives from the drawn values, and not from a step.
+  That she works from the numbers on the paper is only tested.
 - The correct solution meets every condition, and each wrong choice's meets those for every choice.
 - No two choices are equal in value, or look the same. The program checks this on each draw, and
   what's proved is that a draw which fails the check is never used.
@@ -254,7 +259,7 @@ common factor that's canceled from a fraction is checked on every call.
 **Only tested.** The proofs take the first four on trust, so a bug there could make a paper wrong.
 
 - Reading the file and the options, and that editing one question doesn't change how another is read.
-  That includes refusing a thousands comma, a given number that a mistake would change, and a
+  That includes refusing a thousands comma, an `ask` that shows what a mistake would change, and a
   `compare` line that sees past what a rounded answer shows.
 - Evaluating formulas, with their powers, roots and rounding, and keeping fractions in lowest terms.
 - Putting values into text, with brackets before a power.

@@ -228,7 +228,7 @@ fn Draft.finish(take self, take name: Text) -> Question fails BadLine {
     }
   }
 
-  @check_givens(passage)
+  @check_prompt()
 
   // Only the author knows whether 2 and 4 make 2/4, which equals 1/2, or a point, or a pair of
   // roots.
@@ -286,35 +286,30 @@ fn Draft.as_printed(self, compared: [Formula], offset: Offset, answer: Wording) 
   compared.map(used => used.expr.rounding(parts))
 }
 
-// A student reads a given number off the paper, so her mistake mustn't change it. That does no harm
-// if nothing but the question uses it.
-fn Draft.check_givens(self, answer: Passage) fails BadLine {
-  explanations = @mistakes.flat_map(mistake => mistake.reveals)
-  given = names_in(formulas_in(@prompt))
-  used = names_in(
-    @definitions.flat_map(definition => definition.formulas())
-      + formulas_in(explanations + [answer])
-  )
-
-  for position in changeable(@definitions) {
-    definition = @definitions[position]
-    if definition.source is :given(_) and given.has(position) and used.has(position) {
-      fail BadLine {
-        offset: definition.offset,
-        message: "the question gives `{definition.name}`, but a mistake above would change it: "
-          + "work it out from the drawn values, and not from a step",
+// A student reads what the question shows off the paper, so her mistake mustn't change it.
+fn Draft.check_prompt(self) fails BadLine {
+  differing = changeable(@definitions)
+  for line in @prompt {
+    for blank in line.wording.blanks() {
+      if @working_behind(blank.formula).uses_any(differing) {
+        fail BadLine {
+          offset: line.offset,
+          message: "the question shows `{blank.formula.source}`, but a mistake under a step that "
+            + "it comes from would change it: work it out from the drawn values",
+        }
       }
     }
   }
 }
 
-fn formulas_in(passages: [Passage]) -> List<Formula> {
-  passages.flat_map(passage => passage.wording.blanks().map(blank => blank.formula))
-}
-
-// Returns the positions of the names that the formulas use.
-fn names_in(formulas: [Formula]) -> Set<Size> {
-  Set.of(formulas.flat_map(used => used.mentions.map(mention => mention.position)))
+// A step that's shown by itself is a hint, which a mistake under that step may ignore. So all that
+// counts is what its correct value is worked out from.
+fn Draft.working_behind(self, shown: Formula) -> Formula {
+  if shown.expr is :name(position) and @definitions[position].source is :step(step) {
+    step.correct
+  } else {
+    shown
+  }
 }
 
 const several_values: Text =

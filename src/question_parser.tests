@@ -110,7 +110,19 @@ const tiles = `
   `
 
 test "a mistake can't change a number that the question gives" {
-  expect parse(tiles.lines()) fails BadLine { offset: 6, .. }
+  expect parse(tiles.lines()) fails BadLine { offset: 7, .. }
   expect parse(tiles.replace("area * rate", "w * w * rate").lines()).name == "tiles"
-  expect parse(tiles.replace("cost / area", "rate + 20 / area").lines()).name == "tiles"
+  expect parse(tiles.replace("cost / area", "rate + 20 / area").lines()) fails BadLine {
+    offset: 7,
+    ..,
+  }
+}
+
+test "the first `ask` that shows what a mistake would change is named, and so is what it shows" {
+  expect complaint(
+    "answer",
+    `ask It's {area}.` + "\nask Half is \{area / 2}.\nask \{-area}\nanswer",
+  )
+    == "8: the question shows `area / 2`, but a mistake under a step that it comes from would "
+      + "change it: work it out from the drawn values"
 }

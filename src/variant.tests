@@ -55,7 +55,7 @@ test "only a plain number straight before a power is put in brackets, and never 
 }
 
 test "a draw is unfair if any line that's printed or compared has no value" {
-  line = each(`ask {1 / (x - 4)}`, `ask {1 / (x - 4) to 1 place}`, "compare 1 / (x - 4)")
+  line = each(`ask {1 / (a - 3)}`, `ask {1 / (a - 3) to 1 place}`, "compare 1 / (x - 4)")
   expect variant("{equation}\n{line}", [3, 5, 17]) fails Unfair {
     run: :correct,
     flaw: :undefined(13, :division_by_zero),
