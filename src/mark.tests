@@ -154,6 +154,19 @@ test "a row from another printing, or with no code, refuses the whole run" with 
   })
 }
 
+const sample: Str = embed "../examples/algebra.exam"
+
+test "a student with no code isn't marked by the key of the row above" with scenarios {
+  // Bo got full marks on version 1 with `--choices 3`.
+  with_answers("Ann,1,4B6639,B,B,D,D,C\nBo,1,,A,C,C,C,B\n", () => {
+    scenarios.write_file("t.exam", sample)
+    expect run_command("mark t.exam a.csv{each("", " --csv")}") == CommandResult {
+      exit_code: 1,
+      stderr: "a.csv:2: the code is empty: each row needs the one at the top of its own paper\n",
+    }
+  })
+}
+
 test "every bad row is reported in one run" with scenarios {
   rows =
     "name,version,code,1,2,3\nAnn,1,759479,C,A\n\nBo,1,759479,C,A,D\nBo,1,,C,A,C\nCy,1,,D,A,C\n"
