@@ -53,11 +53,11 @@ spec fn vouches_for(row: Row, version: Int, papers: [Paper]) -> Bool {
     and row.cells[2].upper_ascii() == papers[version - 1].code()
 }
 
-// Whether there's a student for each row, in order, and her version's code was given.
+// Whether there's a student for each row, in order, and her own row has her paper's code.
 pub spec fn are_marked(students: [Student], given: Sheet, papers: [Paper]) -> Bool {
   given.broken.is_empty() and students.size == given.rows.size and every at, student in students {
     is_marked(student, given.rows[at], papers)
-      and any row in given.rows { vouches_for(row, student.version, papers) }
+      and vouches_for(given.rows[at], student.version, papers)
   }
 }
 

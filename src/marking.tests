@@ -128,8 +128,7 @@ test "a row is refused just when it breaks a rule" (class: List<Written>) {
       and row.name != 3
       and class[..at].all(earlier => earlier.name != row.name)
       and row.version != 3
-      and (row.code == row.version or row.code == 3)
-      and class.any(other => other.version == row.version and other.code != 3)
+      and row.code == row.version
       and row.answer != 3
     if not is_good { expected.push("{at + 1}") }
   }
