@@ -24,8 +24,8 @@
 8. Unless a question says `choices decide`, no two of its versions that I print together have the
    same wording and different correct answers.
 9. For the same file and options, the five commands agree on whether the exam is refused.
-10. Every letter is marked as the key to that student's own version marks it, and only if I gave that
-    version's code.
+10. Every letter is marked as the key to that student's own version marks it, and only if her own row
+    has her paper's code.
 11. Every answer is counted once: each question's counts add up to the number of students, and the
     report's three parts and the table agree.
 12. With `--choices N`, no question has more than N choices.
@@ -113,7 +113,6 @@ Marking:
   can stand beside "bo". A name is printed as it's typed, even one that begins with = in the table.
 - A version is written in digits alone, so 01 is version 1, and 1.0 is refused.
 - A bad row is reported once, for the first of these that's wrong: its number of cells, its version,
-  its code, its name and its answers. A wrong code is reported on the row that gives it, and not on
-  the rows that leave theirs empty.
+  its code, its name and its answers.
 - A quote in a cell that isn't quoted is broken quoting, and so is a CR with no LF outside quotes.
-  The other rows are still checked, but not for a missing code, which the broken row may have.
+  The other rows are still checked.

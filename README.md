@@ -96,19 +96,20 @@ for each question:
 
     name,version,code,1,2,3
     "Lee, Ann",1,4B6639,B,c,-
-    Bo,1,,A,,D
+    Bo,1,4B6639,A,,D
 
 - The heading is optional, and is known by `version` in its second cell. Empty rows are skipped.
 - Spaces at the ends of a cell don't matter, and nor does the case of codes and letters.
 - An empty answer or `-` is unanswered. A correct answer scores 1, and any other 0.
-- A code can be left empty if another row gives it for that version.
+- Every row needs its code. Take it from that student's paper, since another printing's version 1 has
+  another key.
 
 **Format the code column as text before you type in it.** A spreadsheet can take a code like 135E69
 for a number and save it as 1.35E+71, or drop the zeros from 004512. Such a row is refused.
 
 Nothing is marked if any row is bad, and each bad row is reported with its line. A row is bad if it
 has the wrong number of cells, a name that's empty, repeated or has a line break or a control
-character, a version that these options don't print, a code that's wrong or that no row gives, or an
+character, a version that these options don't print, a code that's empty or wrong, or an
 answer that isn't one of its question's letters. So is one with broken quoting, and a file needs at
 least one student. A code covers only what the paper's questions show, so after an edit to a `reveals`
 or to a mistake's name, the marks follow the new key.
@@ -246,8 +247,7 @@ is only tested.
 - There's one student for each row, in order, with that row's name and version. Each letter is taken
   for the choice that has it on that version's paper, and is correct or a mistake as that version's
   key says. Only an empty cell or `-` is unanswered.
-- Each student's version has its right code on at least one row. If her own row has no code, nothing
-  shows that she sat that paper.
+- Each student's own row has the code of the paper that she's marked by.
 - Each question's counts are those of the students' marks, and add up to the number of students. The
   scores add up to the questions' correct answers.
 - Each mistake's name is counted once, over just the questions that offer it, from the same marks. Its

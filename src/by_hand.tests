@@ -122,11 +122,9 @@ test "the report and the table are what marking from the keys gives" (class: Cla
       name = "S{99 - at}"  // The rows aren't in the order of the names.
       marked.push(Marked { name, version: sitting.version, answers })
 
-      // A hasty row is in lower case, and leaves its code out if a careful one gives it.
-      is_given = class.any(other => other.version == sitting.version and not other.is_hasty)
-      code: Text = if sitting.is_hasty and is_given { "" } else { own.code }
+      // A hasty row is in lower case, and has nothing for a question that's unanswered.
       letters = answers.map(answer => answer?.letter else if sitting.is_hasty { "" } else { "-" })
-      cells = "{sitting.version},{code},{letters.join(",")}"
+      cells = "{sitting.version},{own.code},{letters.join(",")}"
       rows.add("{name},{if sitting.is_hasty { cells.lower_ascii() } else { cells }}\n")
     }
 

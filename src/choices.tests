@@ -492,7 +492,10 @@ test "`mark` needs the `--choices` that the papers were printed with" with scena
 test "a mistake is counted over just the questions that offered it" with scenarios {
   // `area` names `added` too, but leaves it out.
   with_exam(quiz, () => {
-    scenarios.write_file("a.csv", "Ann,1,15C302,A,A,B,A\nBo,1,,B,C,B,A\nCy,1,,C,-,B,A\n")
+    scenarios.write_file(
+      "a.csv",
+      "Ann,1,15C302,A,A,B,A\nBo,1,15C302,B,C,B,A\nCy,1,15C302,C,-,B,A\n",
+    )
     expect run_command("mark t.exam a.csv --choices 3").stdout.contains("\nadded: 1 of 2\n")
     expect run_command("mark t.exam a.csv --choices 3 --csv").stdout == """
       name,version,score,area,fractions,square,negative

@@ -10,11 +10,11 @@ fn with_answers(rows: Str, scene: fn()) {
 
 const class = """
   name,version,code,1,2,3
-  "Lee, Ann",1,,A,c,C
+  "Lee, Ann",1,759479,A,c,C
   Bo,2,00b05b, a ,B,-
   Cy,1,759479,B,A,D
   Dee,3,135E69,B,C,C
-  Ed,3,,,a,B
+  Ed,3,135E69,,a,B
 
   """
 
@@ -109,17 +109,17 @@ test "the options choose the papers, as they do for `print`" with scenarios {
   })
 }
 
-test "the table" with scenarios {
-  rows = [
-    "\u{feff},,,,,",
-    "Name,Version,Code,Q1,Q2,Q3",
-    `"Lee, Ann",1,759479,A,C,C`,
-    "",
-    `"Zoë ""Z"" Roy","2","00B05B","B","","d"`,
-    `"Bo",2,,-,A,A`,
-    "",
-  ]
+const exported: Text = [
+  "\u{feff},,,,,",
+  "Name,Version,Code,Q1,Q2,Q3",
+  `"Lee, Ann",1,759479,A,C,C`,
+  "",
+  `"Zoë ""Z"" Roy","2","00B05B","B","","d"`,
+  `"Bo",2,00B05B,-,A,A`,
+  "",
+].join("\r\n")
 
+test "the table" with scenarios {
   stdout = """
     name,version,score,equation,inequality,square
     "Lee, Ann",1,1,mistake: kept-sign,mistake: no-flip,correct
@@ -127,7 +127,7 @@ test "the table" with scenarios {
     Bo,2,2,,correct,correct
 
     """
-  with_answers(rows.join("\r\n"), () => {
+  with_answers(exported, () => {
     expect run_command(each("mark t.exam a.csv --csv", "--csv mark t.exam a.csv"))
       == CommandResult { stdout }
   })
@@ -144,7 +144,9 @@ test "a row from another printing, or with no code, refuses the whole run" with 
   (rows, start, hint) = each(
     ("Ann,1,759479,C,A,C\nBo,2,D79445,C,C,D\n", "a.csv:2: ", "--seed"),
     ("Ann,4,3638C0,B,A,B\n", "a.csv:1: ", "--versions"),
-    ("Ann,1,759479,C,A,C\nBo,2,,B,A,A\n", "a.csv:2: ", "no row gives the code"),
+    ("Ann,1,759479,C,A,C\nBo,2,,B,A,A\n", "a.csv:2: ", "the code is empty"),
+    (class.replace("759479,A", ",A").replace("135E69,,", ",,"), "a.csv:2: ", "a.csv:6: the code"),
+    (exported.replace("00B05B,-", ",-"), "a.csv:6: ", "the code is empty"),
   )
 
   with_answers(rows, () => {
@@ -168,8 +170,8 @@ test "a student with no code isn't marked by the key of the row above" with scen
 }
 
 test "every bad row is reported in one run" with scenarios {
-  rows =
-    "name,version,code,1,2,3\nAnn,1,759479,C,A\n\nBo,1,759479,C,A,D\nBo,1,,C,A,C\nCy,1,,D,A,C\n"
+  rows = "name,version,code,1,2,3\nAnn,1,759479,C,A\n\nBo,1,759479,C,A,D\n"
+    + "Bo,1,759479,C,A,C\nCy,1,759479,D,A,C\n"
   stderr = """
     a.csv:2: expected 6 cells, for a name, a version, a code and 3 answers, but found 5
     a.csv:5: the name is already on line 4

@@ -61,9 +61,6 @@ pub spec fn are_marked(students: [Student], given: Sheet, papers: [Paper]) -> Bo
   }
 }
 
-fn version_in(row: Row) -> Int? { (try row.cells.get(1)).parse_digits(10) }
-fn has_code(row: Row) -> Bool { row.cells.get(2) is some(code) and not code.is_empty() }
-
 // The papers are the exam's versions, in order.
 pub fn mark(given: Sheet, papers: [Paper]) -> List<Student> fails Refused {
   require papers.size > 0 and papers.all(one => one.questions.size == papers[0].questions.size)
@@ -74,14 +71,12 @@ pub fn mark(given: Sheet, papers: [Paper]) -> List<Student> fails Refused {
   }
 
   codes = papers.map(one => one.code())
-  coded = Set.of(given.rows.filter_map(row => if has_code(row) { version_in(row) } else { none }))
   var students = List<Student>(), bad = copy given.broken, first_lines = Map<Text, Int>()
   for at, row in given.rows {
     invariant if bad.is_empty() {
       given.broken.is_empty() and students.size == at and every i, student in students {
         is_marked(student, given.rows[i], papers)
-          and coded.has(student.version)
-          and if has_code(given.rows[i]) { vouches_for(given.rows[i], student.version, papers) }
+          and vouches_for(given.rows[i], student.version, papers)
       }
     }
 
@@ -89,12 +84,6 @@ pub fn mark(given: Sheet, papers: [Paper]) -> List<Student> fails Refused {
     {
       check_size(row, papers[0].questions.size)
       version = checked_version(row, codes)
-
-      // A row with broken quoting may be the one that gives the code.
-      if not coded.has(version) and given.broken.is_empty() {
-        fail fault("no row gives the code of version {version}, which is at the top of its paper")
-      }
-
       check_name(row, first_line)
       students.push(Student { name: row.cells[0], version, picks: picks(row, papers[version - 1]) })
     } catch wrong {
@@ -120,9 +109,13 @@ fn check_size(row: Row, question_count: Size) {
 
 // The message leaves out the right code, since copying it in would mark her by another paper's key.
 fn checked_version(row: Row, codes: [Text]) -> Size {
-  version = version_in(row) else fail unknown_version(codes.size)
+  version = row.cells[1].parse_digits(10) else fail unknown_version(codes.size)
   if not (1 <= version <= codes.size) { fail unknown_version(codes.size) }
-  if has_code(row) and row.cells[2].upper_ascii() != codes[version - 1] {
+  if row.cells[2].is_empty() {
+    fail fault("the code is empty: each row needs the one at the top of its own paper")
+  }
+
+  if row.cells[2].upper_ascii() != codes[version - 1] {
     fail fault(
       "the code isn't version {version}'s: "
         + "you may have edited the exam since you printed it, or used another `--seed` or `--choices`"

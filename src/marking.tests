@@ -31,11 +31,12 @@ test "the same letters are marked by each student's own version, in either case"
   ]
 }
 
-test "a code can be left to another row of the same version, above or below" {
-  expect refusals("Ann,1,,A,A,A\nBo,1,759479,A,A,A\nCy,1,,A,A,A") == []
-  expect refusals("Ann,1,759479,A,A,A\nBo,2,,A,A,A\nCy,2,,,,") == [2, 3].map(line => {
-    "{line}: no row gives the code of version 2, which is at the top of its paper"
-  })
+const no_code = "the code is empty: each row needs the one at the top of its own paper"
+
+test "a code can't be left to another row of the same version, above or below" {
+  expect refusals("Ann,1,,A,A,A\nBo,1,759479,A,A,A\nCy,1, ,A,A,A")
+    == ["1: {no_code}", "3: {no_code}"]
+  expect refusals("Ann,1,759479,A,A,A\nBo,2,,A,A,A\nCy,2,,,,") == ["2: {no_code}", "3: {no_code}"]
 }
 
 const wrong_code: Text = "the code isn't version 2's: "
@@ -44,7 +45,7 @@ const wrong_code: Text = "the code isn't version 2's: "
 test "a wrong code is refused, even beside the right one" {
   code = each("759479", "B05B", "00B05B0", "OOBO5B", "-")
   expect refusals("Ann,2,00B05B,A,A,A\nBo,2,{code},A,A,A") == ["2: {wrong_code}"]
-  expect refusals("Ann,2,,A,A,A\nBo,2,{code},A,A,A") == ["2: {wrong_code}"]
+  expect refusals("Ann,2,,A,A,A\nBo,2,{code},A,A,A") == ["1: {no_code}", "2: {wrong_code}"]
 }
 
 test "a version has to be one that's printed" {
@@ -74,11 +75,11 @@ test "a name has to be fit to print" {
 }
 
 test "a name can't repeat an earlier row's, even a bad one's" {
-  expect refusals("Zo\u{eb} Roy,1,759479,A,A,A\n Zoe\u{308}\u{a0}Roy ,1,,A,A,A")
+  expect refusals("Zo\u{eb} Roy,1,759479,A,A,A\n Zoe\u{308}\u{a0}Roy ,1,759479,A,A,A")
     == ["2: the name is already on line 1"]
-  expect refusals("Bo,1,759479\nAnn,1,,A,A,A\nBo,1,,A,A,A")[1..]
+  expect refusals("Bo,1,759479\nAnn,1,759479,A,A,A\nBo,1,759479,A,A,A")[1..]
     == ["3: the name is already on line 1"]
-  expect marked("Bo,1,759479,,,\nbo,1,,,,\ne\u{301},1,,,,").map(student => student.name)
+  expect marked("Bo,1,759479,,,\nbo,1,759479,,,\ne\u{301},1,759479,,,").map(student => student.name)
     == ["Bo", "bo", "e\u{301}"]
 }
 
@@ -97,11 +98,12 @@ test "letters go on after Z" {
   expect mark(sheet.parse("{row},AC"), papers) fails Refused { .. }
 }
 
-test "broken quoting is reported among the bad rows, and may hide a code" {
-  expect refusals("Ann,1,,A,A,E\nB\"o,1,759479,A,A,A\n,1,,A,A,A") == [
+test "broken quoting is reported among the bad rows, and doesn't excuse an empty code" {
+  expect refusals("Ann,1,759479,A,A,E\nB\"o,1,759479,A,A,A\n,1,759479,A,A,A\nDee,1,,A,A,A") == [
     "1: the answer to question 3 isn't one of its letters, A to D",
     "2: an unquoted cell contains a quote",
     "3: the name is empty",
+    "4: {no_code}",
   ]
 
   expect refusals("Ann,1,759479,A,A,A\n\"Bo") == ["2: a quote isn't closed"]

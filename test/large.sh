@@ -30,7 +30,7 @@ awk '
   /\[correct\]/ { copied = copied "," substr($1, 1, 1); guessed = guessed ",a"; count++ }
   count == 200 {
     print "copier " version "," version "," code copied
-    print "guesser " version "," version "," guessed
+    print "guesser " version "," version "," code guessed
     count = 0
   }
 ' out > class.csv
