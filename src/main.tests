@@ -485,6 +485,63 @@ test "an `ask` can show what's worked out from the drawn values, or a step as a 
   })
 }
 
+const indented = `
+  question loop
+    draw n from 4 to 9
+    ask What does this Python program print?
+    ask
+    ask total = 0
+    ask for i in range({n}):
+    ask     total += 1
+    ask     total += 10
+    ask print(total)
+    step tens = 10 * n
+      mistake outside = 10
+        reveals Took the second addition to be outside the loop.
+    answer {n + tens}
+
+  question table
+    draw a from 2 to 9
+    ask           Mon  Tue
+    ask    Sold   {a}    1
+    ask    How many were sold?
+    step sum = a + 1
+      mistake monday = a
+        reveals Read only Monday.
+    answer {sum}
+  `
+
+test "a program and a table keep their indentation" with scenarios {
+  stdout = """
+    Exam
+    Version 1 (code 33612E)
+
+    Name: ________________________________________
+
+    1. What does this Python program print?
+
+       total = 0
+       for i in range(4):
+           total += 1
+           total += 10
+       print(total)
+
+       A) 14
+       B) 44
+
+    2.        Mon  Tue
+       Sold   7    1
+       How many were sold?
+
+       A) 8
+       B) 7
+
+    """
+  with_exam(indented, () => {
+    expect run_command("papers in -n 1") == CommandResult { stdout }
+  })
+}
+
 test "more than 1000 versions are refused, even on a line that an option replaces" with scenarios {
   with_exam(quiz, () => {
     expect run_command("papers in --versions 1001") == CommandResult {
