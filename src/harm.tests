@@ -1,7 +1,9 @@
 // Writes one question in many ways, and looks for harm in what a student would be given. These
 // tests say nothing about how the program avoids it.
+import server/scenarios { run_command }
 import ./helpers { numbers, parse_question }
 import ./looks { look }
+import ./main
 import ./question_parser
 import ./reader { Names, Reader }
 import ./search
@@ -381,4 +383,69 @@ test "a power in the wording comes to what the key says, whatever its base" (
   } else {
     expect (top == 0 and exponent <= 0) or (base.contains("places") and 100 * top % bottom != 0)
   }
+}
+
+table Space | text: Str {
+  ordinary  | " "
+  tab       | "\t"
+  no_break  | "\u{a0}"
+}
+
+table Words | written: Str | printed: Str {
+  nothing   | ""           | ""
+  spaced    | "if  x:  "   | "if  x:"
+  filled    | `{7} pens`   | "7 pens"
+  hash      | "# note"     | "# note"
+}
+
+// A line of text as it's typed, with any spaces before its keyword and at least one after it.
+data Typed { before: Few, after: Few, space: Space, words: Words }
+type Block = List<Typed> where it.size <= 6 and it.any(line => line.words != :nothing)
+
+// Instructions have no formulas.
+fn typed_block(keyword: Str, block: [Typed]) -> Text {
+  block
+    .map(line => {
+      words = if keyword == "ask" { line.words.written } else { line.words.printed }
+      (before, after) =
+        (line.space.text.repeat(line.before), line.space.text.repeat(line.after + 1))
+      "{before}{keyword}{after}{words}\n# a comment\n"
+    })
+    .join("")
+}
+
+// Slides the lines to the left together, until one of them would lose some of its text.
+fn printed_block(label: Str, block: [Typed]) -> Text {
+  var lines = block.map(line => " ".repeat(line.after) + line.words.printed)
+  while lines.all(line => line.is_empty() or line.starts_with(" ")) {
+    lines = lines.map(line => Text(line.trim_prefix(" ")))
+  }
+
+  var text = ""
+  for at, line in lines {
+    start: Text = if at == 0 { label } else { " ".repeat(label.size) }
+    text.add((start + line).trim_end() + "\n")
+  }
+
+  text
+}
+
+test "the instructions and each question line up on the page as they do in the file" (
+  instructions: Block,
+  first: Block,
+  second: Block,
+) with scenarios {
+  rest = "step x = 1\nmistake m = 2\nreveals R\nanswer \{x}\n"
+  text = typed_block("instructions", instructions)
+    + "title Quiz\nquestion p\n{typed_block("ask", first)}{rest}"
+    + "question q\n{rest}{typed_block("ask", second)}"
+
+  scenarios.run(main.main, autostart: false, files: [("in", text)], () => {
+    (paper, key) = (run_command("papers in -n 1").stdout, run_command("key in -n 1").stdout)
+    expect paper.contains("_\n\n{printed_block("", instructions)}\n1.")
+    for (label, block) in [("1. ", first), ("2. ", second)] {
+      question = "\n\n{printed_block(label, block)}\n   A) "
+      expect paper.contains(question) and key.contains(question)
+    }
+  })
 }
