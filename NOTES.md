@@ -102,7 +102,8 @@ Numbers:
 The file:
 - It's UTF-8. Control characters and marks that change the direction of text are refused, since they
   could hide or reorder part of a choice. Tabs and no-break spaces count as spaces.
-- Lines are printed as they're written, and aren't wrapped.
+- Lines are printed as they're written, and aren't wrapped. Spaces at their ends are dropped, and so
+  are those before the text of a `title`, a `reveals` or an `answer`.
 - Reading stops at the first line that's wrong.
 
 Marking:

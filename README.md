@@ -131,8 +131,12 @@ score, and then `correct`, `mistake: NAME` or nothing for each question.
 
 ## The language
 
-Each line begins with a keyword, and indentation is free. A name has to be defined above its use, in
-the same question. `#` begins a comment, except within a line of TEXT, where it's printed.
+Each line begins with a keyword, and indentation before it is free. A name has to be defined above its
+use, in the same question. `#` begins a comment, except within a line of TEXT, where it's printed.
+
+The spaces between `ask` and its text are kept, less as many as all of that question's `ask` lines
+share, so a program or a table keeps its shape. Lines with no text don't count toward that, and a tab
+is one space. The `instructions` lines are treated the same way.
 
 Before the first question, and all optional:
 
@@ -259,8 +263,8 @@ common factor that's canceled from a fraction is checked on every call.
 **Only tested.** The proofs take the first four on trust, so a bug there could make a paper wrong.
 
 - Reading the file and the options, and that editing one question doesn't change how another is read.
-  That includes refusing a thousands comma, an `ask` that shows what a mistake would change, and a
-  `compare` line that sees past what a rounded answer shows.
+  That includes keeping indentation, and refusing a thousands comma, an `ask` that shows what a mistake
+  would change, and a `compare` line that sees past what a rounded answer shows.
 - Evaluating formulas, with their powers, roots and rounding, and keeping fractions in lowest terms.
 - Putting values into text, with brackets before a power.
 - Working out a choice's look and its value, both exact and as it's rounded, and whether two

@@ -1,7 +1,7 @@
 // Reads an exam file: a few settings, and then the questions, each of which is read by itself.
 import unicode
 import ./exam { Entry, Exam, VersionCount, max_versions }
-import ./question_parser { split_line }
+import ./question_parser { indented_texts, split_line }
 
 pub data BadFile { line: Int, message: Text }
 
@@ -60,6 +60,7 @@ fn parse_entry(lines: [Str], line: Int) -> Entry {
 }
 
 fn parse_settings(lines: [Str]) -> Exam {
+  instructions = indented_texts(lines, "instructions")
   var settings = Exam {}, given = Set<Text>()
   for at, text in lines {
     line = at + 1
@@ -72,7 +73,7 @@ fn parse_settings(lines: [Str]) -> Exam {
     value = rest.cut('#').0.trim()
     match keyword {
       "title" => settings.title = rest
-      "instructions" => settings.instructions.push(rest)
+      "instructions" => settings.instructions.push(instructions.get(at) else "")
       "seed" => settings.seed = value
       "versions" => settings.versions = parse_count(value) else fail BadFile {
         line,
