@@ -209,11 +209,31 @@ test "each wording with just one answer is used once before any is used again" (
   expect made.different == pairs
 }
 
-type Spelling = decimal | padded | with_commas | fraction | mixed | one_character | raised | percent
+type Spelling =
+  | decimal
+  | padded
+  | with_commas
+  | fraction
+  | mixed
+  | loosely_mixed
+  | one_character
+  | raised
+  | percent
+
 type Sign = plain | plus | hyphen | minus
-data Amount { is_large: Bool, units: Units, quarters: Quarters, sign: Sign, spelling: Spelling }
+
+data Amount {
+  is_large: Bool,
+  units: Units,
+  quarters: Quarters,
+  sign: Sign,
+  spelling: Spelling,
+  borrowed: Borrowed,  // How many of its units a mixed number writes as quarters.
+}
+
 type Units = Int where 1 <= it <= 2
-type Quarters = Int where 1 <= it <= 3
+type Quarters = Int where 0 <= it <= 3
+type Borrowed = Int where 0 <= it <= 2
 
 fn Amount.whole(self) -> Int {
   if @is_large { 1_000_000 * @units } else { @units }
@@ -227,14 +247,17 @@ fn Amount.value(self) -> Int {
 
 fn Amount.text(self) -> Text {
   (whole, hundredths) = (@whole(), 25 * @quarters)
+  borrowed = min(@borrowed, whole)
+  (kept, top) = (whole - borrowed, 4 * borrowed + @quarters)
   digits = match @spelling {
     :decimal => "{whole}.{hundredths}"
     :padded => "{whole}.{hundredths}00"
     :with_commas => "{whole.with_commas()}.{hundredths}"
     :fraction => "{@size()}/4"
-    :mixed => "{whole.with_commas()} {@quarters}/4"
-    :one_character => "{whole}{["¼", "½", "¾"][@quarters - 1]}"
-    :raised => "{whole}{["¹", "²", "³"][@quarters - 1]}\u{2044}₄"
+    :mixed => "{kept.with_commas()} {top}/4"
+    :loosely_mixed => "{kept}  {top} \u{2215} 4"
+    :one_character => "{whole}{["", "¼", "½", "¾"][@quarters]}"
+    :raised => "{kept}{in_superscript(top)}\u{2044}₄"
     :percent => "{(25 * @size()).with_commas()}%"
   }
 
@@ -253,7 +276,13 @@ test "two amounts in quotes are refused just when they're equal, however they're
   other: Amount,
   setting: Setting,
 ) {
-  second = each(other, Amount { ..first, spelling: other.spelling, sign: other.sign })
+  second = each(other, Amount {
+    ..first,
+    spelling: other.spelling,
+    sign: other.sign,
+    borrowed: other.borrowed,
+  })
+
   made = accepted(
     """
       question q
