@@ -59,6 +59,9 @@ Choices:
   "0.50 m", "50%" equals "½", and "1,000" equals "1000". So do "3/4 time" and "6/8 time".
   Text has no other value, so "10²" can stand beside "100", "1 km" beside "1000 m", "0,5" beside
   "0.5" and "(1, ½)" beside "(1, 0.5)".
+- A whole number, a space and a fraction are worth their sum, even if the fraction is improper or has
+  spaces around its bar, and a minus covers both. So "-1 3/2" equals "-2.5". That space never groups
+  thousands: "1 500/4" is 126.
 - An answer with more than one value in braces is refused unless it has a `compare` line. Apart
   from rounding, that line is trusted.
 - If an answer rounds a value, choices are also compared as they're printed, so "1.0 or 2.0" equals

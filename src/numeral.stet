@@ -32,6 +32,7 @@ fn stands_alone(before: Str, after: Str) -> Bool {
 
 fn is_figure(char: Char) -> Bool { unicode.is_digit(char) or is_fraction(char) }
 fn is_fraction(char: Char) -> Bool { char is '¼'..='¾' | '⅐'..='⅞' }
+fn is_bar(char: Char) -> Bool { char is '/' | '\u{2044}' | '\u{2215}' }
 fn is_raised(char: Char) -> Bool { char is '¹' | '²' | '³' | '⁰'..='ⁿ' }
 
 // Writes "1¹/₂" as "1 1/2".
@@ -68,11 +69,11 @@ fn mixed_number(text: Str) -> Number? {
   }
 
   plain = unicode.nfkc(spaced)
-  (before, after) = plain.trim().cut_last(' ')
-  (whole_text, part_text) = (look(before), look(try after))
+  (above, below) = unicode.split_prefix_where(plain, char => not is_bar(char))
+  (before, top) = above.trim().cut_last(' ')
+  (whole_text, part_text) = (look(before), look("{try top}{below}"))
   whole = try Number.parse(whole_text)
   part = try Number.parse(part_text)
-  is_proper = not part.is_negative() and part.compare(Number.of_int(1)) < 0
-  if not (whole.is_whole() and part_text.has('/') and is_proper) { return none }
+  if not whole.is_whole() or below.is_empty() or part.is_negative() { return none }
   if whole_text.starts_with("-") { whole.minus(part) } else { whole.plus(part) }
 }

@@ -6,10 +6,16 @@ test "a mixed number is its whole part and its fraction" {
   expect value_of("1 000 ⅛") == "1000.125"
 }
 
+test "a mixed number's fraction can be improper, or have spaces around its bar" {
+  expect value_of(each("1 3/2", "1 3 / 2", "2 1/ 2", "0 5/2")) == "2.5" and value_of("2 5/5") == "3"
+  expect value_of("-1 3/2") == "-2.5" and value_of("-0 3/2") == "-1.5"
+  expect value_of("1 500/4") == "126" and value_of("1 1/1 000") == "1.001"
+}
+
 test "other spacing makes no difference to a number" {
   expect value_of(each("½", "1 / 2", "1 /2", "0.5 ", "+ 1/2")) == "0.5"
   expect value_of("- ½") == "-0.5" and value_of("11/2") == "5.5"
-  expect value_of("1 000") == "1000" and value_of("1 500/3") == "500"
+  expect value_of("1 000") == "1000"
   expect value_of(each("", "half", "x 1/2", "1 -1/2", "1 1/0", "50%")) == "nothing"
 }
 
