@@ -570,6 +570,26 @@ test "a mixed number with an improper fraction isn't read with its digits run to
   })
 }
 
+const domain = `
+  question domain
+    ask Where is 1/(2x - 1) defined?
+    step where = "x ≠ 1/2"
+      mistake decimal = "x ≠ 0.5"
+        reveals Wrote a decimal.
+    answer {where}
+  `
+
+test "a fraction can't stand beside its decimal after a sign such as ≠" with scenarios {
+  stderr = """
+    in:1: `domain` has no fair draw. Every one was tried:
+      1  the mistake `decimal` gives the same value as the correct solution
+
+    """
+  with_exam(domain.replace("≠", each("≠", "≦", "≧", "= ±")), () => {
+    expect run_command("key in -n 1") == CommandResult { exit_code: 1, stderr }
+  })
+}
+
 test "more than 1000 versions are refused, even on a line that an option replaces" with scenarios {
   with_exam(quiz, () => {
     expect run_command("papers in --versions 1001") == CommandResult {
