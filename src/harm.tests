@@ -300,6 +300,33 @@ test "two amounts in quotes are refused just when they're equal, however they're
   expect (made is none) == (first.value() == second.value() or is_alike)
 }
 
+// Each sign that NOTES.md lists, and some other ways to type one.
+const signs = "= ≠ < > ≤ ≥ ≦ ≧ ≈ ± ≮ ≯ ≰ ≱ ≉ $ € != <= ⩽ ⩾ ＝ =\u{338} =±"
+
+test "an amount has its value after any sign, and the sign still counts" (amount: Amount) {
+  sign = each(signs.words().list())
+  (other_sign, quarters, is_equal) = each(
+    (sign, amount.quarters, true),
+    (sign, (amount.quarters + 1) % 4, false),
+    (if sign is "=" | "＝" { "≠" } else { "=" }, amount.quarters, false),
+  )
+
+  other = Amount { ..amount, quarters, spelling: :padded }
+  made = accepted(
+    """
+      question q
+      ask ?
+      step x = "x {sign} {amount.text()}"
+        mistake m = "x{other_sign}{other.text()}"
+          reveals R
+      answer \{x}
+      """,
+    [],
+  )
+
+  expect (made is none) == is_equal
+}
+
 // Each place where a formula can stand, with X for some numbers and the commas between them.
 const formula_lines: List<Text> = [
   "draw d from X",
