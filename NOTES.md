@@ -55,10 +55,13 @@ Choices:
 - The lookalikes are a list, so a rare one can be missed. In the other direction, "xⁿ⁺¹" can't stand
   beside "xⁿ + 1", nor "II" beside "11", though a reader might tell them apart.
 - Text in quotes is compared as it's written, unless it has just one number, at its start or after a
-  currency sign or a sign such as = or <. That number counts by its value, so "1/2 m" equals
-  "0.50 m", "50%" equals "½", and "1,000" equals "1000". So do "3/4 time" and "6/8 time".
+  sign that counts. That number counts by its value, so "1/2 m" equals "0.50 m", "50%" equals "½",
+  and "1,000" equals "1000". So do "3/4 time" and "6/8 time".
   Text has no other value, so "10²" can stand beside "100", "1 km" beside "1000 m", "0,5" beside
   "0.5" and "(1, ½)" beside "(1, 0.5)".
+- The signs that count are = ≠ < > ≤ ≥ ≦ ≧ ≈ ± and any currency sign, with their lookalikes and their
+  struck-through forms, such as ⩽ and ≮. So are != <= and >=, which end in one. The sign itself is
+  compared by its look, so "x ≦ 2" can stand beside "x ≤ 2".
 - A whole number, a space and a fraction are worth their sum, even if the fraction is improper or has
   spaces around its bar, and a minus covers both. So "-1 3/2" equals "-2.5". That space never groups
   thousands: "1 500/4" is 126.

@@ -20,10 +20,14 @@ pub fn with_plain_number(text: Str) -> Text {
 
 const percent = Number.parse("0.01") else panic("it's a number")
 
+// The look of ≠ is = and then this, and likewise for ≮ and any other sign that's struck through.
+const stroke = "\u{338}"
+
 // The 2/2 in "√2/2", "x^2/2" or "2/2³" isn't a number of its own.
 fn stands_alone(before: Str, after: Str) -> Bool {
-  opens = before.char_list().last().map(char => {
-    char is '=' | '<' | '>' | '≤' | '≥' | '≈' or unicode.category(char) == :currency_symbol
+  opens = before.trim_suffix(stroke).char_list().last().map(char => {
+    char is '=' | '<' | '>' | '≤' | '≥' | '≦' | '≧' | '≈' | '±'
+      or unicode.category(char) == :currency_symbol
   })
 
   binds = after.trim().char_list().first().map(char => char is '^' | '!' or is_raised(char))
