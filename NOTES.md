@@ -2,11 +2,6 @@
 
 ## Open questions about the spec
 
-- With `--choices`, should a draw be printed if a left-out mistake gives one of its wrong choices? The
-  ticket asks for the numbers that I'd get by deleting that mistake's lines, which would print it. But
-  then the choice comes from two of my named mistakes, and the key and `mark` blame one of them for
-  both. That breaks rule 4, which the ticket doesn't name, so for now such a draw is passed over. In
-  the sample, 2/3 + 2/5 gives 4/15 by `kept-numerators` and by `multiplied`, which 3 choices leave out.
 - Should a number get brackets before a superscript letter or bracket too? The ticket names only `^`
   and superscript digits and signs, so for now `{a}ⁿ` prints -3ⁿ, and needs `in brackets`.
 
