@@ -90,6 +90,10 @@ fn Answers.add(edit self, answer: Answer) -> (Text, Text)? {
     }
   }
 
+  prove every way in @shared_ways {
+    are_alike(way, @first, answer) and every earlier in @all { are_alike(way, @first, earlier) }
+  }
+
   prove every earlier in @all { not differ(earlier, answer) and not differ(answer, earlier) } by {
     if @shared_ways.first() is some(way) { alike_through(way, @first, earlier, answer) }
   }
