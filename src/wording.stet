@@ -102,7 +102,8 @@ pub fn Wording.fill(self, values: [Value]) -> Text {
       :text(text) => filled.add(text)
       :blank(blank) => {
         value = blank.formula.expr.evaluate(values)
-        is_base = @brackets_bases and begins_with_power(@pieces[at + 1..], values)
+        is_base =
+          @brackets_bases and value is :number(_) and begins_with_power(@pieces[at + 1..], values)
         filled.add(blank.show(value, is_base))
       }
     }
