@@ -139,6 +139,8 @@ pub fn Variant.new(asked: Question, drawn: [Value]) -> Variant fails Unfair {
   claim succeeds == is_fair(asked, drawn)
 
   var choices: List<Choice> = [choose(asked, drawn, :correct)]
+
+  // If the draw is fair, its prompt can be filled in, so `pose` turns no fair draw away.
   proof fair_is_posed(asked, drawn, choices[0])
   prompt = pose(asked, choices[0].values)
   for mistake in 0..asked.mistakes.size {
