@@ -101,8 +101,8 @@ for each question:
 - The heading is optional, and is known by `version` in its second cell. Empty rows are skipped.
 - Spaces at the ends of a cell don't matter, and nor does the case of codes and letters.
 - An empty answer or `-` is unanswered. A correct answer scores 1, and any other 0.
-- Every row needs its code. Take it from that student's paper, since another printing's version 1 has
-  another key.
+- Every row needs its code. Take it from that student's paper, since another printing's version 1 can
+  have another key.
 
 **Format the code column as text before you type in it.** A spreadsheet can take a code like 135E69
 for a number and save it as 1.35E+71, or drop the zeros from 004512. Such a row is refused.
