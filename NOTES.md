@@ -1,31 +1,28 @@
 # Notes
 
-## Open questions about the spec
-
-- Should a number get brackets before a superscript letter or bracket too? The ticket names only `^`
-  and superscript digits and signs, so for now `{a}ⁿ` prints -3ⁿ, and needs `in brackets`.
-
 ## Rules that must always hold
 
 1. Every question has exactly one correct choice, and the key names it.
-2. No two choices of a question are equal in value.
-3. No two choices of a question look the same when printed.
-4. Each wrong choice comes from exactly one named mistake, and the key names that mistake. A mistake
+2. No two choices of a question are equal in value, or look the same when printed.
+3. Each wrong choice comes from exactly one named mistake, and the key names that mistake. A mistake
    that `--choices` leaves out is still a named one.
+4. Every version of a question offers the same mistakes, and with `--choices N` it has no more than N
+   choices.
 5. Editing one question never changes the numbers drawn for another. That includes adding, removing,
    moving and renaming it.
 6. The numbers on a paper come from my ranges and meet my conditions.
-7. The same file gives the same papers and key whenever I run it.
+7. No mistake changes a number that the question shows, unless it's written under that very step.
+   This goes by the names in a formula, and not by its value. So an `ask` can't show `{0 * cost}` if
+   `cost` has a mistake, nor text that depends on it, nor a `let` that only renames it. For a step
+   that's shown as a hint, only its correct formula counts.
 8. Unless a question says `choices decide`, no two of its versions that I print together have the
    same wording and different correct answers.
-9. For the same file and options, the five commands agree on whether the exam is refused.
-10. Every letter is marked as the key to that student's own version marks it, and only if her own row
+9. The same file gives the same papers and key whenever I run it.
+10. For the same file and options, the five commands agree on whether the exam is refused.
+11. Every letter is marked as the key to that student's own version marks it, and only if her own row
     has her paper's code.
-11. Every answer is counted once: each question's counts add up to the number of students, and the
+12. Every answer is counted once: each question's counts add up to the number of students, and the
     report's three parts and the table agree.
-12. With `--choices N`, no question has more than N choices.
-13. Every version of a question offers the same mistakes.
-14. No mistake changes a number that the question shows, unless it's written under that very step.
 
 ## Other rules
 
@@ -34,21 +31,17 @@ Drawing:
   conditions, with a wrong choice for each of the same mistakes.
 - Each combination of drawn values is equally likely, so a range can't depend on another name.
 - A search gives up after 200,000 useless draws in a row, and says that it didn't try them all.
-- Versions differ in wording or in the value of the correct answer, as far as there are fair draws.
-  If there are too few, they're used again in turn, with a warning. A question with no `draw` is the
-  same in every version, apart from the order of its choices, with no warning.
-- Asking for more versions doesn't change the earlier ones.
-- Choices are shuffled for each version, and questions aren't. After Z, the letters go on with AA.
-- Editing a question's ranges, conditions or mistakes may change its own numbers, and renaming it
-  gives it new ones.
+- If there are too few different fair draws, they're used again in turn, with a warning. A question
+  with no `draw` is the same in every version, apart from the order of its choices, with no warning.
+- Choices are shuffled for each version. After Z, the letters go on with AA.
+- Editing a question's ranges, conditions or mistakes may change its own numbers.
 - Two questions can't have the same name.
 
 Choices:
 - Two choices look the same if they differ only in spacing, invisible characters, Unicode
   compatibility forms, or common lookalikes such as - and −, ° and º, O and 0, I, l and 1, or Latin
-  and Cyrillic A. Case counts as a difference.
-- The lookalikes are a list, so a rare one can be missed. In the other direction, "xⁿ⁺¹" can't stand
-  beside "xⁿ + 1", nor "II" beside "11", though a reader might tell them apart.
+  and Cyrillic A. Case counts as a difference. The lookalikes are a list, so a rare one can be missed.
+  In the other direction, "xⁿ⁺¹" can't stand beside "xⁿ + 1", nor "II" beside "11".
 - Text in quotes is compared as it's written, unless it has just one number, at its start or after a
   sign that counts. That number counts by its value, so "1/2 m" equals "0.50 m", "50%" equals "½",
   and "1,000" equals "1000". So do "3/4 time" and "6/8 time".
@@ -60,8 +53,7 @@ Choices:
 - A whole number, a space and a fraction are worth their sum, even if the fraction is improper or has
   spaces around its bar, and a minus covers both. So "-1 3/2" equals "-2.5". That space never groups
   thousands: "1 500/4" is 126.
-- An answer with more than one value in braces is refused unless it has a `compare` line. Apart
-  from rounding, that line is trusted.
+- An answer with more than one value in braces is refused unless it has a `compare` line.
 - If an answer rounds a value, choices are also compared as they're printed, so "1.0 or 2.0" equals
   "2.0 or 1.0" whatever was rounded away. Its `compare` line is then refused unless it's built from
   the formulas in the braces and from values that no mistake changes. An answer rounds if it has
@@ -74,47 +66,36 @@ Mistakes:
 - A question needs at least one mistake, and each mistake needs a `reveals`, in just one place.
 - Mistakes are never combined, so a student who makes two could land on any choice.
 - A mistake gives the same kind of value as its step, and can't use that step's own name.
-- A `reveals` is filled in with the values of the student who made the mistake.
-- What an `ask` shows is worked out from a step if its formula names that step, or names something
-  that's worked out from it. So `{0 * cost}` is refused too, as is text, or a `let` that only renames
-  the step. For a step that's shown as a hint, only its correct formula counts, and not its mistakes'.
 - For a wrong choice, the key shows only the steps that the mistake changes or upsets.
-- With `--choices N`, a question offers the first N - 1 mistakes that it names, and leaves out the rest.
-- A draw is passed over if a left-out mistake's answer is equal in value to a wrong choice, or looks
-  the same, whether or not that mistake meets the conditions. `check` counts those draws, and names
-  both mistakes. From the first version that would have had one, the question's numbers differ from
-  those of a copy with the lines deleted.
-- A left-out mistake may give the correct answer, or the same answer as another that's left out. It
-  gives no answer if it leaves a `step`, a `let`, the `answer` or the `compare` without a value.
-- A file that's refused as it's read is refused with any `--choices`, even for a left-out mistake that
-  lacks a `reveals` or would change a given number.
+- A mistake that `--choices` leaves out costs a draw whenever it gives a wrong choice, even if it
+  breaks the conditions, and `check` names both mistakes. It may give the same answer as another
+  that's left out. It gives no answer if it leaves a `step`, a `let`, the `answer` or the `compare`
+  without a value.
 
 Numbers:
 - A half is rounded away from zero, and a number that rounds to zero is printed without a minus.
 - `-a^2` is `-(a^2)`, `mod` has the sign of its divisor, and `0^0` has no value.
 - A result with more than 10,000 digits above or below the line has no value, so that a mistake such
   as `9^9^9` can't exhaust memory. A formula can nest about 200 deep.
-- A draw is passed over if `to N places` would round a number in an `ask`. To show a rounded number
-  on purpose, write `round(x, N)`.
 - The superscript signs that put a number in brackets are ⁺ and ⁻. A power counts even if it comes
-  from the next braces, as in `{a}{p}` where p is "²". Text in quotes never gets brackets.
+  from the next braces, as in `{a}{p}` where p is "²". A number in quotes is text, and gets none.
 - In the key's working, a long fraction is cut short with "…". On a paper, nothing is.
 
-The file:
-- It's UTF-8. Control characters and marks that change the direction of text are refused, since they
-  could hide or reorder part of a choice. Tabs and no-break spaces count as spaces.
-- Lines are printed as they're written, and aren't wrapped. Spaces at their ends are dropped, and so
-  are those before the text of a `title`, a `reveals` or an `answer`.
-- Reading stops at the first line that's wrong.
+Files:
+- An exam or answers that aren't UTF-8 count as a file that can't be read. In both, tabs and no-break
+  spaces count as spaces.
+- An exam can't have control characters, or marks that change the direction of text, since they could
+  hide or reorder part of a choice.
+- Lines aren't wrapped. Spaces at their ends are dropped, and so are those before the text of a
+  `title`, a `reveals` or an `answer`.
+- Reading an exam stops at the first line that's wrong.
 
 Marking:
 - The exam is read and drawn first, so if it's refused, the answers aren't looked at.
-- Answers that aren't UTF-8 can't be read, which is exit 2, as it is for an exam.
-- In the answers too, tabs and no-break spaces count as spaces. Spaces can stand around a cell's quotes.
 - Two names are the same even if an accent is typed another way. Case counts as a difference, so "Bo"
   can stand beside "bo". A name is printed as it's typed, even one that begins with = in the table.
 - A version is written in digits alone, so 01 is version 1, and 1.0 is refused.
 - A bad row is reported once, for the first of these that's wrong: its number of cells, its version,
   its code, its name and its answers.
-- A quote in a cell that isn't quoted is broken quoting, and so is a CR with no LF outside quotes.
-  The other rows are still checked.
+- Spaces can stand around a cell's quotes. A quote in a cell that isn't quoted is broken quoting, and
+  so is a CR with no LF outside quotes.

@@ -188,9 +188,12 @@ The last two can follow the others, as in `{x to 1 place with sign}`.
 
 In an `ask` or a `reveals`, a number in braces that stands straight before `^` or a superscript digit
 or sign is printed as `in brackets` prints it, unless it's `with sign`. So `{a}²` gives `(-3)²`,
-`(2/3)²` or `2.5²`. An `answer` is printed as you write it. **A power after an answer's braces needs
-`in brackets` and `compare`,** as in `answer {x in brackets}²` with `compare x^2`. Without the first,
-(-2)² is printed as -2², and without the second it can stand beside 2².
+`(2/3)²` or `2.5²`. **A superscript letter or bracket needs `in brackets`:** `{a}ⁿ` gives `-3ⁿ`, so write
+`{a in brackets}ⁿ`.
+
+An `answer` is printed as you write it. **A power after an answer's braces needs `in brackets` and
+`compare`,** as in `answer {x in brackets}²` with `compare x^2`. Without the first, (-2)² is printed
+as -2², and without the second it can stand beside 2².
 
 [examples/algebra.exam](examples/algebra.exam) has five questions to start from, and
 [NOTES.md](NOTES.md) has the finer rules.
