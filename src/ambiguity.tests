@@ -1,8 +1,8 @@
 // Writes a question as a list of draws, and compares what each command does with what comes of
 // looking at every pair of them.
-import server/scenarios { run_command }
+import server/scenarios
+import ./command_helpers { every_command, run_on, with_exam, with_files }
 import ./helpers { parse_question }
-import ./main
 import ./search
 
 // Rows that have the same `meaning` are the same to a student.
@@ -73,15 +73,15 @@ fn compare_with_pairs(draws: [Draw], options: Str) {
 
   text = source(draws)
   marked = text + "\nchoices decide"
-  scenarios.run(main.main, autostart: false, files: [("in", text), ("decided", marked)], () => {
-    for command in ["print", "papers", "key", "check"] {
-      result = run_command("{command} in {options}")
+  with_files([("in", text), ("decided", marked)], () => {
+    for command in every_command {
+      result = run_on("in", command, options)
       is_refused = not has_fair or not complaints.is_empty()
       expect result.exit_code == if is_refused { 1 } else { 0 }
       expect result.stdout.is_empty() == is_refused
       expect complaints.is_empty() or complaints.any(line => result.stderr.contains(line))
 
-      decided = run_command("{command} decided {options}")
+      decided = run_on("decided", command, options)
       expect decided.exit_code == if has_fair { 0 } else { 1 }
       expect not decided.stderr.contains("can have the answer")
       expect is_refused or decided.stdout == result.stdout
@@ -140,9 +140,9 @@ test "every command looks among the first 10,000 draws, or more if the versions 
   text = counting.replace(`{k}`, "\{if {is_twin} then 0 else k}")
     + if are_only_fair { "\nrequire {is_twin}" } else { "" }
 
-  scenarios.run(main.main, autostart: false, files: [("in", text)], () => {
-    for command in ["print", "papers", "key", "check"] {
-      expect run_command("{command} in -n {count}").exit_code == exit_code
+  with_exam(text, () => {
+    for command in every_command {
+      expect run_on("in", command, "-n {count}").exit_code == exit_code
     }
   })
 }

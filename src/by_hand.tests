@@ -1,8 +1,8 @@
 // Marks random classes as the teacher did, from the printed keys, and compares all that `mark`
 // prints. The model here shares no code with the program.
 import server/scenarios { CommandResult, run_command }
+import ./command_helpers { with_exam }
 import ./helpers { three_questions }
-import ./main
 
 const question_names: List<Text> = ["equation", "inequality", "square"]
 
@@ -112,7 +112,7 @@ fn mistakes_part(class: [Marked]) -> Text {
 test "the report and the table are what marking from the keys gives" (class: Class, seed: u8)
     with scenarios {
   quiz = three_questions.replace("1 to 20", "1 to 4").replace("2 to 9", "2, 3")
-  scenarios.run(main.main, autostart: false, files: [("in", quiz)], () => {
+  with_exam(quiz, () => {
     keys =
       run_command("key in --seed {seed}").stdout.split('\u{c}').map(page => read_key(page.trim()))
     var rows = "", marked = List<Marked>()

@@ -1,6 +1,6 @@
 // These tests run the commands with `--choices` on a simulated machine.
 import server/scenarios { CommandResult, run_command }
-import ./main
+import ./command_helpers { every_command, run_on, with_exam }
 
 const quiz = `
   title Quiz
@@ -51,10 +51,6 @@ const quiz = `
         reveals Kept the minus.
     answer {y}
   `
-
-fn with_exam(text: Str, scene: fn()) {
-  scenarios.run(main.main, autostart: false, files: [("t.exam", text)], scene)
-}
 
 test "the papers and keys have each question's first mistakes" with scenarios {
   stdout = """
@@ -212,7 +208,7 @@ test "the papers and keys have each question's first mistakes" with scenarios {
 
     """
   with_exam(quiz, () => {
-    expect run_command("print t.exam --choices 3") == CommandResult { stdout }
+    expect run_command("print in --choices 3") == CommandResult { stdout }
   })
 }
 
@@ -295,7 +291,7 @@ test "two choices are the fewest" with scenarios {
 
     """
   with_exam(quiz, () => {
-    expect run_command("papers t.exam -n 3 --choices 2") == CommandResult { stdout }
+    expect run_command("papers in -n 3 --choices 2") == CommandResult { stdout }
   })
 }
 
@@ -365,7 +361,7 @@ test "a question that fits is printed as it is with no limit" with scenarios {
 
     """
   with_exam(quiz, () => {
-    expect run_command("papers t.exam{each(" --choices 26", " --choices 4", "")}")
+    expect run_command("papers in{each(" --choices 26", " --choices 4", "")}")
       == CommandResult { stdout }
   })
 }
@@ -383,11 +379,9 @@ test "`check` describes the choices that are offered" with scenarios {
 
     """
   with_exam(quiz, () => {
-    expect run_command("check t.exam --choices 3") == CommandResult { stdout }
+    expect run_command("check in --choices 3") == CommandResult { stdout }
   })
 }
-
-const commands: List<Text> = ["print", "papers", "key", "check", "mark t.exam"]
 
 test "a line that's wrong is refused as ever, even in a left-out mistake" with scenarios {
   (text, line) = each(
@@ -398,11 +392,11 @@ test "a line that's wrong is refused as ever, even in a left-out mistake" with s
   )
 
   with_exam(text, () => {
-    for command in commands {
-      result = run_command("{command} t.exam --choices 3")
+    for command in every_command {
+      result = run_on("in", command, "--choices 3")
       expect result.exit_code == 1 and result.stdout == ""
-      expect result.stderr.starts_with("t.exam:{line}: ")
-      expect result == run_command("{command} t.exam")
+      expect result.stderr.starts_with("in:{line}: ")
+      expect result == run_on("in", command)
     }
   })
 }
@@ -417,12 +411,11 @@ test "anything but a whole number from 2 to 26 exits with 2" with scenarios {
 
   stderr = "exam: --choices {complaint} (see --help)\n"
   with_exam(quiz, () => {
-    for command in commands {
-      expect run_command("{command} t.exam --choices={count}")
-        == CommandResult { exit_code: 2, stderr }
+    for command in every_command {
+      expect run_on("in", command, "--choices={count}") == CommandResult { exit_code: 2, stderr }
     }
 
-    expect run_command("papers t.exam --choices").exit_code == 2
+    expect run_command("papers in --choices").exit_code == 2
     expect run_command("--help").stdout.contains("--choices N")
   })
 }
@@ -476,14 +469,14 @@ test "`mark` lists only the mistakes that a question offered" with scenarios {
     """
   with_exam(quiz, () => {
     scenarios.write_file("a.csv", class)
-    expect run_command("mark t.exam a.csv --choices 3") == CommandResult { stdout }
+    expect run_command("mark in a.csv --choices 3") == CommandResult { stdout }
   })
 }
 
 test "`mark` needs the `--choices` that the papers were printed with" with scenarios {
   with_exam(quiz, () => {
     scenarios.write_file("a.csv", class)
-    result = run_command("mark t.exam a.csv{each("", " --choices 2", " --choices 4")}")
+    result = run_command("mark in a.csv{each("", " --choices 2", " --choices 4")}")
     expect result.exit_code == 1 and result.stdout == ""
     expect result.stderr.count("`--seed` or `--choices`") == 3
   })
@@ -496,8 +489,8 @@ test "a mistake is counted over just the questions that offered it" with scenari
       "a.csv",
       "Ann,1,15C302,A,A,B,A\nBo,1,15C302,B,C,B,A\nCy,1,15C302,C,-,B,A\n",
     )
-    expect run_command("mark t.exam a.csv --choices 3").stdout.contains("\nadded: 1 of 2\n")
-    expect run_command("mark t.exam a.csv --choices 3 --csv").stdout == """
+    expect run_command("mark in a.csv --choices 3").stdout.contains("\nadded: 1 of 2\n")
+    expect run_command("mark in a.csv --choices 3 --csv").stdout == """
       name,version,score,area,fractions,square,negative
       Ann,1,4,correct,correct,correct,correct
       Bo,1,2,mistake: halved,mistake: added,correct,correct
@@ -507,7 +500,7 @@ test "a mistake is counted over just the questions that offered it" with scenari
 
     // The sheet's fourth bubble isn't on this paper.
     scenarios.write_file("a.csv", "Ann,1,15C302,D,A,B,A\n")
-    expect run_command("mark t.exam a.csv --choices 3") == CommandResult {
+    expect run_command("mark in a.csv --choices 3") == CommandResult {
       exit_code: 1,
       stderr: "a.csv:1: the answer to question 1 isn't one of its letters, A to C\n",
     }

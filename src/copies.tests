@@ -1,7 +1,7 @@
 // Writes questions with many mistakes at random, and compares `--choices` with the copy that the
 // teacher made by deleting lines. The model here shares no code with the program.
 import server/scenarios { run_command }
-import ./main
+import ./command_helpers { with_files }
 
 type Name = zebra | apple | mango | kiwi | fig | plum
 type Shift = Int where -12 <= it <= 12
@@ -71,8 +71,7 @@ test "`--choices` prints what a copy does, without the draws that would blame th
     }
   }
 
-  files = [("whole", plan.source(names)), ("copy", trimmed)]
-  scenarios.run(main.main, autostart: false, files: files.map(x => (x.0, x.1.bytes)), () => {
+  with_files([("whole", plan.source(names)), ("copy", trimmed)], () => {
     limited = run_command("print whole -n 8 --seed {seed} --choices {limit}")
     copied = run_command("print copy -n 8 --seed {seed}")
     expect limited.exit_code == copied.exit_code and limited.stdout == copied.stdout

@@ -1,9 +1,9 @@
 // Writes one question in many ways, and looks for harm in what a student would be given. These
 // tests say nothing about how the program avoids it.
 import server/scenarios { run_command }
+import ./command_helpers { with_exam }
 import ./helpers { numbers, parse_question }
 import ./looks { look }
-import ./main
 import ./question_parser
 import ./reader { Names, Reader }
 import ./search
@@ -496,7 +496,7 @@ test "the instructions and each question line up on the page as they do in the f
     + "title Quiz\nquestion p\n{typed_block("ask", first)}{rest}"
     + "question q\n{rest}{typed_block("ask", second)}"
 
-  scenarios.run(main.main, autostart: false, files: [("in", text)], () => {
+  with_exam(text, () => {
     (paper, key) = (run_command("papers in -n 1").stdout, run_command("key in -n 1").stdout)
     expect paper.contains("_\n\n{printed_block("", instructions)}\n1.")
     for (label, block) in [("1. ", first), ("2. ", second)] {

@@ -15,6 +15,8 @@ pub fn limited_question(text: Str, choices: ChoiceCount) -> Question {
 
 pub fn numbers(values: [Int]) -> List<Value> { values.map(value => :number(Number.of_int(value))) }
 
+pub const sample: Str = embed "../examples/algebra.exam"
+
 pub const equation = `
   question equation
     draw a from 1 to 9

@@ -1,13 +1,9 @@
 // These tests run the real main on a simulated machine.
 import server/scenarios { CommandResult, run_command, start_command }
+import ./command_helpers { every_command, run_on, with_exam, with_files }
 import ./helpers { equation }
 
 const quiz = "title Quiz\ninstructions Circle one.\nversions 2\n{equation}\n"
-
-// Runs a test's commands on a machine where the file `in` has this text.
-fn with_exam(text: Str, scene: fn()) {
-  scenarios.run(main, autostart: false, files: [("in", text)], scene)
-}
 
 // Papers that have been handed out have to be reproducible, so these numbers must never change.
 const papers = """
@@ -234,7 +230,7 @@ const total = `
 test "wording that doesn't settle the answer stops every command" with scenarios {
   (name, text) = each(("root", root), ("rectangle", rectangle), ("total", total))
   with_exam(text, () => {
-    result = run_command("{each("print", "papers", "key", "check", "mark in")} in -n 1")
+    result = run_on("in", each(every_command), "-n 1")
     expect result.exit_code == 1 and result.stdout == ""
     expect result.stderr.starts_with("in:1: `{name}` can have the answer `")
     expect result.stderr.contains("`choices decide`")
@@ -426,8 +422,9 @@ test "an `ask` is refused if it shows what's worked out from a step with a mista
   )
 
   with_exam(text, () => {
-    for command in ["print in", "papers in --choices 2", "key in -n 1", "check in", "mark in in"] {
-      result = run_command(command)
+    options = each("", "--choices 2", "-n 1")
+    for command in every_command {
+      result = run_on("in", command, options)
       expect result.exit_code == 1 and result.stdout == ""
       expect result.stderr.starts_with("in:{line}: ")
       expect result.stderr.ends_with("work it out from the drawn values\n")
@@ -611,13 +608,19 @@ fn try_count(count: Str, is_allowed: Bool) {
   // With no fair draw, a vast count that gets through can't use up the memory.
   question = multiple + if is_allowed { "" } else { "\nrequire k > 9" }
   text = "versions {count}\n{question}"
-  scenarios.run(main, autostart: false, files: [("in", question), ("counted", text)], () => {
-    for command in ["print", "papers", "key", "check"] {
-      for (arguments, exit_code) in [("counted", 1), ("in -n {count}", 2)] {
-        result = run_command("{command} {arguments}")
+  with_files([("in", question), ("counted", text)], () => {
+    for command in every_command {
+      for (file, options, exit_code) in [("counted", "", 1), ("in", "-n {count}", 2)] {
+        result = run_on(file, command, options)
         if is_allowed {
           expect result.exit_code == 0
-          expect command == "check" or result.stdout.contains("ersion {count} (code")
+          last_version: Text = if command == "mark" {
+            "Ann (version {count})"
+          } else {
+            "ersion {count} (code"
+          }
+
+          expect command == "check" or result.stdout.contains(last_version)
         } else {
           expect result.exit_code == exit_code and result.stdout == ""
           expect result.stderr.contains("from 1 to 1000")

@@ -1,12 +1,7 @@
 // These tests run `exam mark` on a simulated machine.
 import server/scenarios { CommandResult, run_command, start_command }
-import ./helpers { three_questions }
-import ./main
-
-fn with_answers(rows: Str, scene: fn()) {
-  files = [("t.exam", three_questions), ("a.csv", rows)]
-  scenarios.run(main.main, autostart: false, files: files.map(x => (x.0, x.1.bytes)), scene)
-}
+import ./command_helpers { every_command, run_on, with_exam, with_files }
+import ./helpers { sample, three_questions }
 
 const class = """
   name,version,code,1,2,3
@@ -69,8 +64,8 @@ test "the report" with scenarios {
       Cy: 1
 
     """
-  with_answers(class, () => {
-    expect run_command("mark t.exam a.csv") == CommandResult { stdout }
+  with_files([("in", three_questions), ("a.csv", class)], () => {
+    expect run_command("mark in a.csv") == CommandResult { stdout }
   })
 }
 
@@ -104,8 +99,8 @@ test "the options choose the papers, as they do for `print`" with scenarios {
     None.
 
     """
-  with_answers("Ann,5,3370A1,B,C,D\nBo,2,D79445,-,,", () => {
-    expect run_command("mark t.exam a.csv --seed retake -n 5") == CommandResult { stdout }
+  with_files([("in", three_questions), ("a.csv", "Ann,5,3370A1,B,C,D\nBo,2,D79445,-,,")], () => {
+    expect run_command("mark in a.csv --seed retake -n 5") == CommandResult { stdout }
   })
 }
 
@@ -127,15 +122,15 @@ test "the table" with scenarios {
     Bo,2,2,,correct,correct
 
     """
-  with_answers(exported, () => {
-    expect run_command(each("mark t.exam a.csv --csv", "--csv mark t.exam a.csv"))
+  with_files([("in", three_questions), ("a.csv", exported)], () => {
+    expect run_command(each("mark in a.csv --csv", "--csv mark in a.csv"))
       == CommandResult { stdout }
   })
 }
 
 test "no other command takes `--csv`" with scenarios {
-  with_answers(class, () => {
-    expect run_command("{each("print", "papers", "key", "check")} t.exam --csv")
+  with_exam(three_questions, () => {
+    expect run_on("in", each(every_command.filter(command => command != "mark")), "--csv")
       == CommandResult { exit_code: 2, stderr: "exam: --csv only goes with `mark` (see --help)\n" }
   })
 }
@@ -149,20 +144,17 @@ test "a row from another printing, or with no code, refuses the whole run" with 
     (exported.replace("00B05B,-", ",-"), "a.csv:6: ", "the code is empty"),
   )
 
-  with_answers(rows, () => {
-    result = run_command("mark t.exam a.csv")
+  with_files([("in", three_questions), ("a.csv", rows)], () => {
+    result = run_command("mark in a.csv")
     expect result.exit_code == 1 and result.stdout == ""
     expect result.stderr.starts_with(start) and result.stderr.contains(hint)
   })
 }
 
-const sample: Str = embed "../examples/algebra.exam"
-
 test "a student with no code isn't marked by the key of the row above" with scenarios {
   // Bo got full marks on version 1 with `--choices 3`.
-  with_answers("Ann,1,4B6639,B,B,D,D,C\nBo,1,,A,C,C,C,B\n", () => {
-    scenarios.write_file("t.exam", sample)
-    expect run_command("mark t.exam a.csv{each("", " --csv")}") == CommandResult {
+  with_files([("in", sample), ("a.csv", "Ann,1,4B6639,B,B,D,D,C\nBo,1,,A,C,C,C,B\n")], () => {
+    expect run_command("mark in a.csv{each("", " --csv")}") == CommandResult {
       exit_code: 1,
       stderr: "a.csv:2: the code is empty: each row needs the one at the top of its own paper\n",
     }
@@ -178,33 +170,32 @@ test "every bad row is reported in one run" with scenarios {
     a.csv:6: the answer to question 1 isn't one of its letters, A to C
 
     """
-  with_answers(rows, () => {
-    expect run_command("mark t.exam a.csv{each("", " --csv")}")
+  with_files([("in", three_questions), ("a.csv", rows)], () => {
+    expect run_command("mark in a.csv{each("", " --csv")}")
       == CommandResult { exit_code: 1, stderr }
   })
 }
 
 test "`mark` refuses an exam, and warns of one, as `print` does" with scenarios {
   (line, exit_code) = each(("step z = 2y", 1), ("require n > 12", 1), ("require n = 7", 0))
-  with_answers("Ann,1,759479,C,A,C", () => {
-    scenarios.write_file("t.exam", "{three_questions}\n{line}")
-    (printed, marked) = (run_command("print t.exam"), run_command("mark t.exam a.csv"))
-    expect printed.stderr.starts_with("t.exam:") and marked.stderr.starts_with(printed.stderr)
+  with_files([("in", "{three_questions}\n{line}"), ("a.csv", "Ann,1,759479,C,A,C")], () => {
+    (printed, marked) = (run_command("print in"), run_command("mark in a.csv"))
+    expect printed.stderr.starts_with("in:") and marked.stderr.starts_with(printed.stderr)
     expect printed.exit_code == exit_code
     if exit_code == 1 { expect marked == printed }
   })
 }
 
 test "answers that can't be read exit with 2, and output that's lost with 3" with scenarios {
-  with_answers(class, () => {
-    expect run_command("mark t.exam x")
+  with_files([("in", three_questions), ("a.csv", class)], () => {
+    expect run_command("mark in x")
       == CommandResult { exit_code: 2, stderr: "exam: \"x\": no such file or folder\n" }
-    expect run_command("mark t.exam").exit_code == 2
+    expect run_command("mark in").exit_code == 2
 
     scenarios.write_file("latin.csv", concat(["Zo", [0xeb], ",1,759479,C,A,C"]))
-    expect run_command("mark t.exam latin.csv").exit_code == 2
+    expect run_command("mark in latin.csv").exit_code == 2
 
-    process = start_command("mark t.exam a.csv")
+    process = start_command("mark in a.csv")
     process.close_output()
     expect process.wait_for_exit(1m) == 3
   })

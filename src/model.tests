@@ -2,7 +2,7 @@
 // gets by trying every draw. This covers what the proofs take on trust: that a question is read,
 // worked out and worded as it was written. The model shares no code with the program.
 import server/scenarios { run_command }
-import ./main
+import ./command_helpers { with_exam }
 
 data Ratio { top: Int, bottom: Int }
 
@@ -182,7 +182,7 @@ fn compare_with_model(plan: Plan, has_two_choices: Bool) {
     if plan.keyed(a, b, has_two_choices) is some(keyed) { fair.push_unique(keyed) }
   }
 
-  scenarios.run(main.main, autostart: false, files: [("in", plan.source())], () => {
+  with_exam(plan.source(), () => {
     // One version more than there are fair draws has to use them all, and warn of the repeat.
     count = fair.size + 1
     (option, choices) = if has_two_choices { (" --choices 2", 2) } else { ("", 3) }

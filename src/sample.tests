@@ -1,15 +1,14 @@
 // Sits the sample exam as a student would, from the printed pages alone, and marks it by the
 // printed key. The model here shares nothing with the program, and works in whole numbers and
 // floats.
-import server/scenarios { run_command }
+import server/scenarios
 import ./advice
+import ./command_helpers { output_of, with_exam, with_files }
 import ./exam_parser
+import ./helpers { sample }
 import ./key
-import ./main
 import ./paper
 import ./search
-
-const sample: Str = embed "../examples/algebra.exam"
 
 // A question as it's printed: its first line, and the rest of each line that begins with a letter.
 data Printed { prompt: Text, choices: List<Text> = [] }
@@ -125,29 +124,21 @@ fn mark(sheet: Str, key_sheet: Str) {
   expect key_sheet.lines()[3] == answers.trim_end()
 }
 
-fn printed(text: Str, arguments: Str) -> Text {
-  var stdout = ""
-  scenarios.run(main.main, autostart: false, files: [("in", text)], () => {
-    result = run_command(arguments)
-    expect result.exit_code == 0 and result.stderr == ""
-    stdout = result.stdout
-  })
-
-  stdout
-}
-
 test "every paper agrees with its key, and with a model of each mistake" with scenarios {
-  pages = printed(sample, "print in -n 50 --seed {each(0..3)}")
-    .split('\u{c}')
-    .map(page => page.trim_start())
-  expect pages.size == 100
-  for version in 0..50 { mark(pages[version], pages[50 + version]) }
+  with_exam(sample, () => {
+    printed = output_of("print in -n 50 --seed {each(0..3)}")
+    pages = printed.split('\u{c}').map(page => page.trim_start())
+    expect pages.size == 100
+    for version in 0..50 { mark(pages[version], pages[50 + version]) }
+  })
 }
 
 // Papers that have been handed out have to be reproducible, so these codes must never change.
 test "the sample's papers are the ones that it has always had" with scenarios {
-  expect printed(sample, "papers in").lines().filter(line => line.starts_with("Version")).join(", ")
-    == "Version 1 (code 4B6639), Version 2 (code DB13C7), Version 3 (code 6EF152)"
+  with_exam(sample, () => {
+    expect output_of("papers in").lines().filter(line => line.starts_with("Version")).join(", ")
+      == "Version 1 (code 4B6639), Version 2 (code DB13C7), Version 3 (code 6EF152)"
+  })
 }
 
 test "a wrong choice's working has just the steps that its mistake changes or upsets"
@@ -172,21 +163,23 @@ test "a wrong choice's working has just the steps that its mistake changes or up
 
     3.
     """
-  expect printed(sample, "key in -n 1").contains(second)
+  with_exam(sample, () => { expect output_of("key in -n 1").contains(second) })
 }
 
 test "editing one question leaves the others as they were" with scenarios {
-  before = printed(sample, "papers in").split('\u{c}').map(read_questions)
   edited = sample.replace(
     "draw a from -9 to -2",
     "# Harder.\ndraw extra from 1 to 3\ndraw a from -19 to -11",
   )
-  after = printed(edited, "papers in").split('\u{c}').map(read_questions)
-  for version in 0..3 {
-    for at in 0..5 {
-      expect (before[version][at] == after[version][at]) == (at != 1)
+  with_files([("in", sample), ("edited", edited)], () => {
+    before = output_of("papers in").split('\u{c}').map(read_questions)
+    after = output_of("papers edited").split('\u{c}').map(read_questions)
+    for version in 0..3 {
+      for at in 0..5 {
+        expect (before[version][at] == after[version][at]) == (at != 1)
+      }
     }
-  }
+  })
 }
 
 type Damage = byte(at: u16, u8) | drop_line(u8) | swap_lines(u8, u8) | repeat_line(u8)
