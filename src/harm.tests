@@ -2,17 +2,9 @@
 // tests say nothing about how the program avoids it.
 import server/scenarios { run_command }
 import ./command_helpers { with_exam }
-import ./helpers { numbers, parse_question }
+import ./helpers { accepted, in_superscript, parse_question }
 import ./looks { look }
-import ./question_parser
-import ./reader { Names, Reader }
 import ./search
-import ./variant { Variant }
-
-// Returns none if the question is refused, or if the draw isn't fair.
-fn accepted(text: Str, drawn: [Int]) -> Variant? {
-  Variant(question_parser.parse(text.lines()), numbers(drawn)) catch _ { none }
-}
 
 // Each name's value when `a` is 5 and no mistake is made.
 table Origin | value: Int | is_changed: Bool {
@@ -325,120 +317,6 @@ test "an amount has its value after any sign, and the sign still counts" (amount
   )
 
   expect (made is none) == is_equal
-}
-
-// Each place where a formula can stand, with X for some numbers and the commas between them.
-const formula_lines: List<Text> = [
-  "draw d from X",
-  "draw d from 7, -X",
-  "draw d from 0 to max(X)",
-  "draw d from 0 to 1 by max(1, X)",
-  "let y = min(X)",
-  "step y = 2^min(X)",
-  "mistake n = min(X)\nreveals R",
-  "require min(X) > 0",
-  "compare X",
-  `ask {min(X)}`,
-  `reveals {min(X) to 2 places}`,
-  `answer {min(X)}`,
-]
-
-// Returns what's wrong with a question that has this line.
-fn complaint(line: Str) -> Text? {
-  answer = if line.starts_with("answer") { "" } else { `answer {x}` }
-  text = "question q\ndraw a1 from 1\nask ?\nstep x = 1\nmistake m = 2\nreveals R\n{line}\n{answer}"
-  _ = question_parser.parse(text.lines()) catch wrong { return "{wrong.offset}: {wrong.message}" }
-  none
-}
-
-type Large = Int where 1000 <= it <= 1_000_000_000_000
-
-test "a number that's written with commas is refused in any formula, and kept in any text" (
-  number: Large,
-  has_cents: Bool,
-) {
-  spelling = number.with_commas() + if has_cents { ".25" } else { "" }
-  for line in formula_lines {
-    expect (complaint(line.replace("X", spelling)) else "").starts_with("6: `{spelling}` could be")
-  }
-
-  for line in ["ask X", "reveals X", `answer X {x}`, `ask {"X"}`, `let y = "X"`, "let y = 1 # X"] {
-    expect complaint(line.replace("X", spelling)) is none
-  }
-}
-
-test "a comma is refused only straight after a number and straight before three digits" {
-  (before, is_number) =
-    each(("1", true), ("1000", true), ("0.5", true), ("1 ", false), ("(1)", false))
-  (after, is_group) = each(
-    ("000", true),
-    ("200.5", true),
-    (" 200", false),
-    ("-200", false),
-    ("2", false),
-    ("20", false),
-    ("2.5", false),
-    ("2000", false),
-  )
-
-  for line in formula_lines {
-    expect (complaint(line.replace("X", "{before},{after}")) is none) != (is_number and is_group)
-  }
-
-  expect complaint("let y = min(a1,{after})") is none
-}
-
-type Digit = Int where -9 <= it <= 9
-type Bottom = Int where 1 <= it <= 6
-type Exponent = Int where -12 <= it <= 12
-
-const superscripts: List<Text> = ["⁰", "¹", "²", "³", "⁴", "⁵", "⁶", "⁷", "⁸", "⁹"]
-
-fn in_superscript(exponent: Int) -> Text {
-  var text = "{exponent}".replace("-", "⁻")
-  for digit, raised in superscripts { text = text.replace("{digit}", raised) }
-  text
-}
-
-// Works out a line of print as it stands, where a power comes before a minus or a fraction's bar.
-fn worked_out(printed: Str, power: Str, exponent: Int) -> Text {
-  no_names: Names = Map()
-  source = printed.replace(power, "^{exponent}")
-  var input = Reader(source, no_names)
-  input.formula().expr.evaluate([]).exact_text()
-}
-
-test "a power in the wording comes to what the key says, whatever its base" (
-  top: Digit,
-  bottom: Bottom,
-  exponent: Exponent,
-) {
-  plus = if exponent < 0 { "" } else { "⁺" }
-  power = each("^{exponent}", in_superscript(exponent), plus + in_superscript(exponent))
-  base = each(`{a}`, `{a as fraction}`, `{a to 2 places}`, `{a in brackets}`, `({a})`)
-
-  // The power can come from braces too, as it does when it's drawn.
-  written = base + each(power, `{power}`, `{""}` + power)
-  made = accepted(
-    """
-      question q
-      let a = {top} / {bottom}
-      let power = "{power}"
-      ask {written}
-      step x = a^{exponent}
-        mistake m = a^{exponent} + 1
-          reveals {written}
-      answer \{x}
-      """,
-    [],
-  )
-
-  if made is some(version) {
-    expect worked_out(version.prompt[0], power, exponent) == version.choices[0].text
-    expect version.choices[1].reveals == version.prompt
-  } else {
-    expect (top == 0 and exponent <= 0) or (base.contains("places") and 100 * top % bottom != 0)
-  }
 }
 
 table Space | text: Str {

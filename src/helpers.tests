@@ -2,6 +2,7 @@ import ./formula { Value }
 import ./number { Number }
 import ./question { ChoiceCount, Question }
 import ./question_parser
+import ./variant { Variant }
 
 pub fn parse_question(text: Str) -> Question {
   question_parser.parse(text.lines()) catch wrong { panic("line {wrong.offset}: {wrong.message}") }
@@ -14,6 +15,31 @@ pub fn limited_question(text: Str, choices: ChoiceCount) -> Question {
 }
 
 pub fn numbers(values: [Int]) -> List<Value> { values.map(value => :number(Number.of_int(value))) }
+
+// Returns what's wrong with a question, after its line's offset, or none if it's read.
+pub fn refusal(text: Str) -> Text? {
+  _ = question_parser.parse(text.lines()) catch wrong { return "{wrong.offset}: {wrong.message}" }
+  none
+}
+
+pub fn variant_of(text: Str, drawn: [Int]) -> Variant {
+  Variant(parse_question(text), numbers(drawn))
+}
+
+// Returns none if the question is refused, or if the draw isn't fair.
+pub fn accepted(text: Str, drawn: [Int]) -> Variant? {
+  Variant(question_parser.parse(text.lines()), numbers(drawn)) catch _ { none }
+}
+
+pub fn texts(made: Variant) -> List<Text> { made.choices.map(choice => choice.text) }
+
+const superscripts: List<Text> = ["⁰", "¹", "²", "³", "⁴", "⁵", "⁶", "⁷", "⁸", "⁹"]
+
+pub fn in_superscript(exponent: Int) -> Text {
+  var text = "{exponent}".replace("-", "⁻")
+  for digit, raised in superscripts { text = text.replace("{digit}", raised) }
+  text
+}
 
 pub const sample: Str = embed "../examples/algebra.exam"
 

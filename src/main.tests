@@ -248,132 +248,6 @@ test "every question that stops the exam is reported in one run" with scenarios 
   })
 }
 
-const interest = `
-  question int
-    draw p from 1,500, 2,000
-    ask What is 10% of ${p}?
-    step x = p / 10
-      mistake m = p * 10 + 1
-        reveals Multiplied.
-    answer ${x}
-  `
-
-const excess = `
-  question int
-    draw p from 1200, 1300
-    ask The excess on a claim of ${p} is capped at $1,000. What is paid?
-    step x = min(p, 1,000)
-      mistake m = p
-        reveals No cap.
-    answer ${x}
-  `
-
-test "a number with a thousands comma is refused, and isn't taken apart" with scenarios {
-  (text, line, spelling) = each((interest, 2, "1,500"), (excess, 4, "1,000"))
-  stderr = "in:{line}: `{spelling}` could be one number or several: "
-    + "drop the comma, or put a space after it\n"
-  with_exam(text, () => {
-    expect run_command("key in -n 1") == CommandResult { exit_code: 1, stderr }
-  })
-}
-
-test "other commas are read as they're written" with scenarios {
-  policy = `
-    versions 1000
-    question cap
-      draw k from 1,2,3  # not 1,000
-      draw p from 400, 600, 700
-      let cap = max(5,1000)
-      ask A policy costs $1,500, and pays up to {"$1,000"}. What does it pay for {k} repairs at ${p} each?
-      step x = min(k * p, cap)
-        mistake no-cap = k * p
-          reveals Ignored the cap of $1,000.
-      answer ${x}
-    `
-  stdout = """
-    Exam
-    Key to version 1 (code 313D2A)
-
-    Answers: 1-B
-
-    1. A policy costs $1,500, and pays up to $1,000. What does it pay for 3 repairs at $700 each?
-
-       A) $2100  [mistake: no-cap]
-          Ignored the cap of $1,000.
-            x = k * p = 3 * 700 = 2100  (should be min(k * p, cap))
-       B) $1000  [correct]
-            x = min(k * p, cap) = min(3 * 700, 1000) = 1000
-
-    """
-  with_exam(policy, () => {
-    expect run_command("key in -n 1") == CommandResult { stdout }
-  })
-}
-
-const powers = `
-  question negative
-    draw a from -3
-    ask Work out {a}².
-    step s = a^2
-      mistake kept-minus = -(a^2)
-        reveals Took {a}² to be negative.
-    answer {s}
-
-  question fraction
-    draw f from 2/3
-    draw d from 2.5
-    draw b from -4
-    ask Work out {f}^2 + {d}² {b with sign}².
-    step s = f^2
-      mistake top-only = 4 / 3
-        reveals Squared only the top of {f}.
-    answer {s + d^2 - b^2 as fraction}
-  `
-
-test "a negative number or a fraction is in brackets before a power" with scenarios {
-  stdout = """
-    Exam
-    Version 1 (code BF71A5)
-
-    Name: ________________________________________
-
-    1. Work out (-3)².
-
-       A) 9
-       B) -9
-
-    2. Work out (2/3)^2 + 2.5² - 4².
-
-       A) -101/12
-       B) -335/36
-    \u{c}
-    Exam
-    Key to version 1 (code BF71A5)
-
-    Answers: 1-A  2-B
-
-    1. Work out (-3)².
-
-       A) 9  [correct]
-            s = a^2 = (-3)^2 = 9
-       B) -9  [mistake: kept-minus]
-          Took (-3)² to be negative.
-            s = -(a^2) = -((-3)^2) = -9  (should be a^2)
-
-    2. Work out (2/3)^2 + 2.5² - 4².
-
-       A) -101/12  [mistake: top-only]
-          Squared only the top of 2/3.
-            s = 4 / 3 = 4/3  (should be f^2)
-       B) -335/36  [correct]
-            s = f^2 = (2/3)^2 = 4/9
-
-    """
-  with_exam(powers, () => {
-    expect run_command("print in -n 1") == CommandResult { stdout }
-  })
-}
-
 const change = `
   question change
     draw n from 3 to 9

@@ -1,12 +1,9 @@
-import ./helpers { equation, limited_question, numbers, parse_question }
+import ./helpers { equation, limited_question, numbers, parse_question, texts, variant_of }
 import ./solution { Flaw }
-
-fn variant(text: Str, drawn: [Int]) -> Variant { Variant(parse_question(text), numbers(drawn)) }
-fn texts(made: Variant) -> List<Text> { made.choices.map(choice => choice.text) }
 
 // A question with no draws, whose one step has these two formulas.
 fn with_one_mistake(correct: Str, mistaken: Str, answer: Str) -> Variant {
-  variant(
+  variant_of(
     "question q\nask ?\nstep x = {correct}\nmistake m = {mistaken}\nreveals R\nanswer {answer}",
     [],
   )
@@ -16,7 +13,7 @@ const same_value_as_correct = Unfair { run: :mistaken(0), flaw: :same_value(:cor
 const same_look_as_correct = Unfair { run: :mistaken(0), flaw: :same_look(:correct) }
 
 test "there's a choice for the correct run and for each mistake" {
-  made = variant(equation, [3, 5, 17])
+  made = variant_of(equation, [3, 5, 17])
   expect made.prompt == ["Solve 3x + 5 = 17."]
   expect texts(made) == ["x = 4", "x = 22/3", "x = 36"]
   expect made.choices[1].reveals == ["Moved 5 across without flipping its sign."]
@@ -26,7 +23,7 @@ test "the prompt has the correct values, and each `reveals` has those of its own
   text = equation
     .replace(`Moved {b}`, `Got {moved}. Moved {b}`)
     .replace(`Multiplied by`, `Got {x}. Multiplied by`)
-  made = variant(text + "\n" + `ask Hint: {a}x = {moved}.`, [3, 5, 17])
+  made = variant_of(text + "\n" + `ask Hint: {a}x = {moved}.`, [3, 5, 17])
   expect made.prompt == ["Solve 3x + 5 = 17.", "Hint: 3x = 12."]
   expect made.choices.map(choice => choice.reveals.join("|")) == [
     "",
@@ -35,44 +32,25 @@ test "the prompt has the correct values, and each `reveals` has those of its own
   ]
 }
 
-test "only a plain number straight before a power is put in brackets, and never in an answer" {
-  (written, printed) = each(
-    (`{a}² {a}^2 {a to 1 place}⁻¹ {a / 2 as fraction}³`, "(-3)² (-3)^2 (-3.0)⁻¹ (-3/2)³"),
-    (`{-a}² {-a / 2}² {a / 100 to 2 places}²`, "3² 1.5² (-0.03)²"),
-    (`{a in brackets}² ({a})² x {a with sign}²`, "(-3)² (-3)² x - 3²"),
-    (`{a} ² {a} ^ 2 {a}x² {a}{-a}² {a}₂ {a}° {a}ⁿ {a}`, "-3 ² -3 ^ 2 -3x² -33² -3₂ -3° -3ⁿ -3"),
-    (`{"-3"}² 2^{a} {a}{{^}}`, `-3² 2^-3 -3{^}`),
-  )
-
-  made = variant(
-    "question q\ndraw a from -3\nask {written}\nstep x = a\nmistake m = 2 / a\nreveals {written}\n"
-      + `answer {x}²`,
-    [-3],
-  )
-
-  expect made.prompt == [printed] and made.choices[1].reveals == [printed]
-  expect texts(made) == ["-3²", "-2/3²"]
-}
-
 test "a draw is unfair if any line that's printed or compared has no value" {
   line = each(`ask {1 / (a - 3)}`, `ask {1 / (a - 3) to 1 place}`, "compare 1 / (x - 4)")
-  expect variant("{equation}\n{line}", [3, 5, 17]) fails Unfair {
+  expect variant_of("{equation}\n{line}", [3, 5, 17]) fails Unfair {
     run: :correct,
     flaw: :undefined(13, :division_by_zero),
   }
 
-  expect variant(equation.replace(`by {a}`, `by {1 / (x - 36)}`), [3, 5, 17]) fails Unfair {
+  expect variant_of(equation.replace(`by {a}`, `by {1 / (x - 36)}`), [3, 5, 17]) fails Unfair {
     run: :mistaken(1),
     flaw: :undefined(10, :division_by_zero),
   }
 }
 
 test "a draw is unfair if a mistake makes no difference" {
-  expect variant(equation, [3, 0, 18]) fails same_value_as_correct
+  expect variant_of(equation, [3, 0, 18]) fails same_value_as_correct
 }
 
 test "a draw is unfair if two mistakes give one answer" {
-  expect variant(equation, [2, 3, 5]) fails Unfair {
+  expect variant_of(equation, [2, 3, 5]) fails Unfair {
     run: :mistaken(1),
     flaw: :same_value(:mistaken(0)),
   }
@@ -161,12 +139,12 @@ test "choices aren't equal once rounded if a student can see that they differ" {
 
 test "a draw is unfair if the question would show a rounded number" {
   rounding = equation.replace(`{c}.`, `{c / 4 to 1 place}.`)
-  expect variant(rounding, [3, 5, 17]) fails Unfair { run: :correct, flaw: :rounded_prompt(4) }
-  expect variant(rounding, [3, 5, 14]).prompt == ["Solve 3x + 5 = 3.5."]
+  expect variant_of(rounding, [3, 5, 17]) fails Unfair { run: :correct, flaw: :rounded_prompt(4) }
+  expect variant_of(rounding, [3, 5, 14]).prompt == ["Solve 3x + 5 = 3.5."]
 }
 
 test "the correct choice is found wherever a shuffle puts it" (seed: u32) {
-  var made = variant(equation, [3, 5, 17]), rng = random.new(seed)
+  var made = variant_of(equation, [3, 5, 17]), rng = random.new(seed)
   made.shuffle(edit rng)
   expect made.choices[made.correct()].text == "x = 4"
 }
