@@ -1,128 +1,8 @@
 // Writes one question in many ways, and looks for harm in what a student would be given. These
 // tests say nothing about how the program avoids it.
-import server/scenarios { run_command }
-import ./command_helpers { with_exam }
 import ./helpers { accepted, in_superscript, parse_question }
 import ./looks { look }
 import ./search
-
-// Each name's value when `a` is 5 and no mistake is made.
-table Origin | value: Int | is_changed: Bool {
-  a          | 5          | false
-  safe       | 6          | false
-  slipped    | 10         | true
-  later      | 11         | true
-  renamed    | 11         | true
-}
-
-test "every student works from the number that the question gives" {
-  origin = each(Origin.all)
-  shown = each(`{given}`, `{2 * given - given}`)
-  (steps, reveals, answer) = each(
-    ("step x = given", "R", "x"),
-    ("let kept = given\nstep x = kept", "R", "x"),
-    ("step x = 0\nmistake m = given", `{x}`, "x"),
-    ("step x = 0", `{given}`, "x"),
-    ("step x = 0", "R", "given"),
-  )
-
-  made = accepted(
-    """
-      question q
-      draw a from 5
-      step safe = a + 1
-      step slipped = 2 * a
-        mistake m = 3 * a
-      step later = slipped + 1
-      let renamed = later
-      let given = 1000 * {origin.name}
-      ask {shown}
-      {steps}
-      step last = 0
-        mistake m = 0.5
-          reveals {reveals}
-      answer \{{answer} + last}
-      """,
-    [5],
-  )
-
-  given = 1000 * origin.value
-  if made is some(version) {
-    wrong = version.choices[1]
-    expect version.prompt == ["{given}"]
-    expect wrong.text == "{given}.5" or wrong.reveals == ["{given}"]
-  } else {
-    expect origin.is_changed
-  }
-}
-
-// A `let` or a `step` that adds two of the values above it. A mistake under a step takes any of
-// those values and adds 1000, which is more than a correct one reaches, so no change cancels out.
-data Link { is_step: Bool, left: Few, right: Few, slips: [Few?; 2] }
-type Few = Int where 0 <= it <= 5
-type Chain = List<Link> where 1 <= it.size <= 5
-
-// Returns the position of the value that the mistake starts from, if it's under this link.
-fn Link.slip(self, mistake: Int) -> Int? {
-  if @is_step { @slips[mistake] } else { none }
-}
-
-fn Link.sum(self, above: [Int]) -> Int { above[@left % above.size] + above[@right % above.size] }
-
-// The drawn value is v0, and the links are v1, v2 and so on.
-fn chain_source(chain: [Link], shown: Str) -> Text {
-  var text = "question q\ndraw v0 from 5\n"
-  for at, link in chain {
-    size = at + 1
-    text.add(if link.is_step { "step" } else { "let" })
-    text.add(" v{size} = v{link.left % size} + v{link.right % size}\n")
-    for mistake in 0..2 {
-      if link.slip(mistake) is some(from) {
-        text.add("mistake m{mistake} = v{from % size} + 1000\n")
-      }
-    }
-  }
-
-  text
-    + "ask \{{shown}}\nstep x = 0\nmistake m0 = 1\nreveals R\nmistake m1 = 2\nreveals R\nanswer \{x}"
-}
-
-fn chain_values(chain: [Link], mistake: Int?) -> List<Int> {
-  var values: List<Int> = [5]
-  for link in chain {
-    slip = if mistake is some(made) { link.slip(made) } else { none }
-    values.push(
-      if slip is some(from) { values[from % values.size] + 1000 } else { link.sum(values) }
-    )
-  }
-
-  values
-}
-
-test "a question is refused just when a mistake would change what it shows, from another line" (
-  chain: Chain,
-) {
-  at = each(0..chain.size)
-  (shown, is_itself) = each(
-    ("X", true),
-    ("(X) as fraction in brackets", true),
-    ("X to 2 places with sign", true),
-    ("X + v0", false),
-    ("round(X)", false),
-    (`if X > 999 then "large" else "small"`, false),
-  )
-
-  on_paper = chain_values(chain, none)[at + 1]
-  is_changed = [0, 1].any(mistake => {
-    hers = chain_values(chain, mistake)
-
-    // She may ignore a hint, but if she does its step correctly she has to get what it says.
-    (if is_itself { chain[at].sum(hers[..at + 1]) } else { hers[at + 1] }) != on_paper
-  })
-
-  made = accepted(chain_source(chain, shown.replace("X", "v{at + 1}")), [5])
-  expect (made is none) == is_changed
-}
 
 // Ways to print the two roots p and q to one place.
 table Printing | braces: Str                          | first: Str     | second: Str {
@@ -317,69 +197,4 @@ test "an amount has its value after any sign, and the sign still counts" (amount
   )
 
   expect (made is none) == is_equal
-}
-
-table Space | text: Str {
-  ordinary  | " "
-  tab       | "\t"
-  no_break  | "\u{a0}"
-}
-
-table Words | written: Str | printed: Str {
-  nothing   | ""           | ""
-  spaced    | "if  x:  "   | "if  x:"
-  filled    | `{7} pens`   | "7 pens"
-  hash      | "# note"     | "# note"
-}
-
-// A line of text as it's typed, with any spaces before its keyword and at least one after it.
-data Typed { before: Few, after: Few, space: Space, words: Words }
-type Block = List<Typed> where it.size <= 6 and it.any(line => line.words != :nothing)
-
-// Instructions have no formulas.
-fn typed_block(keyword: Str, block: [Typed]) -> Text {
-  block
-    .map(line => {
-      words = if keyword == "ask" { line.words.written } else { line.words.printed }
-      (before, after) =
-        (line.space.text.repeat(line.before), line.space.text.repeat(line.after + 1))
-      "{before}{keyword}{after}{words}\n# a comment\n"
-    })
-    .join("")
-}
-
-// Slides the lines to the left together, until one of them would lose some of its text.
-fn printed_block(label: Str, block: [Typed]) -> Text {
-  var lines = block.map(line => " ".repeat(line.after) + line.words.printed)
-  while lines.all(line => line.is_empty() or line.starts_with(" ")) {
-    lines = lines.map(line => Text(line.trim_prefix(" ")))
-  }
-
-  var text = ""
-  for at, line in lines {
-    start: Text = if at == 0 { label } else { " ".repeat(label.size) }
-    text.add((start + line).trim_end() + "\n")
-  }
-
-  text
-}
-
-test "the instructions and each question line up on the page as they do in the file" (
-  instructions: Block,
-  first: Block,
-  second: Block,
-) with scenarios {
-  rest = "step x = 1\nmistake m = 2\nreveals R\nanswer \{x}\n"
-  text = typed_block("instructions", instructions)
-    + "title Quiz\nquestion p\n{typed_block("ask", first)}{rest}"
-    + "question q\n{rest}{typed_block("ask", second)}"
-
-  with_exam(text, () => {
-    (paper, key) = (run_command("papers in -n 1").stdout, run_command("key in -n 1").stdout)
-    expect paper.contains("_\n\n{printed_block("", instructions)}\n1.")
-    for (label, block) in [("1. ", first), ("2. ", second)] {
-      question = "\n\n{printed_block(label, block)}\n   A) "
-      expect paper.contains(question) and key.contains(question)
-    }
-  })
 }

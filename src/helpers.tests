@@ -43,6 +43,17 @@ pub fn in_superscript(exponent: Int) -> Text {
 
 pub const sample: Str = embed "../examples/algebra.exam"
 
+pub const area = `
+  question area
+  draw w from 2 to 9
+  let h = w + 1
+  ask Find the area of a {w} by {h} rectangle.
+  step area = w * h  # in square units
+    mistake added = w + h
+      reveals Added the sides.
+  answer {area}
+  `
+
 pub const equation = `
   question equation
     draw a from 1 to 9

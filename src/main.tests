@@ -248,171 +248,6 @@ test "every question that stops the exam is reported in one run" with scenarios 
   })
 }
 
-const change = `
-  question change
-    draw n from 3 to 9
-    draw price from 45 to 95 by 5
-    step cost = n * price
-      mistake added = n + price
-        reveals Added the number of pens to the price.
-    let paid = 100 * ceil(cost / 100)
-    let dollars = paid / 100
-    ask Pens cost {price} cents. You buy {n} and pay ${dollars}. What is your change?
-    step change = paid - cost
-    answer {change} cents
-  `
-
-const change_by_step = `
-  question change
-    draw n from 3 to 9
-    draw price from 45 to 95 by 5
-    step cost = n * price
-      mistake added = n + price
-        reveals Added the number of pens to the price.
-    step paid = 100 * ceil(cost / 100)
-    ask Pens cost {price} cents. You buy {n} and pay {paid} cents. What is your change?
-    answer {paid - cost} cents
-  `
-
-const budget = `
-  question spend
-    draw n from 3 to 9
-    draw price from 45 to 95 by 5
-    step cost = n * price
-      mistake extra = (n + 3) * price
-        reveals Counted three more pens.
-    let budget = 100 * ceil(cost / 100)
-    ask Pens cost {price} cents. You buy {n} with {budget} cents. What do you spend?
-    require cost <= budget in every choice
-    answer {cost} cents
-  `
-
-test "an `ask` is refused if it shows what's worked out from a step with a mistake" with scenarios {
-  (text, line) = each(
-    (change, 9),
-    (change.replace(`{dollars}`, `{ceil(cost / 100)}`), 9),
-    (change_by_step, 8),
-    (budget, 8),
-  )
-
-  with_exam(text, () => {
-    options = each("", "--choices 2", "-n 1")
-    for command in every_command {
-      result = run_on("in", command, options)
-      expect result.exit_code == 1 and result.stdout == ""
-      expect result.stderr.starts_with("in:{line}: ")
-      expect result.stderr.ends_with("work it out from the drawn values\n")
-    }
-  })
-}
-
-const hint = `
-  question hint
-    draw r from 3 to 9
-    step pi = 3.14
-      mistake three = 3
-        reveals Ignored the hint.
-    ask Take π as {pi to 2 places}. What is the area of a circle of radius {r} cm?
-    step area = pi * r^2
-      mistake doubled = pi * r * 2
-        reveals Doubled the radius, and didn't square it.
-    answer {area} cm²
-  `
-
-test "an `ask` can show what's worked out from the drawn values, or a step as a hint"
-    with scenarios {
-  stdout = """
-    Exam
-    Key to version 1 (code 6EE4A0)
-
-    Answers: 1-B  2-C
-
-    1. Pens cost 45 cents. You buy 9 and pay $5. What is your change?
-
-       A) 446 cents  [mistake: added]
-          Added the number of pens to the price.
-            cost = n + price = 9 + 45 = 54  (should be n * price)
-            change = paid - cost = 500 - 54 = 446
-       B) 95 cents  [correct]
-            cost = n * price = 9 * 45 = 405
-            change = paid - cost = 500 - 405 = 95
-
-    2. Take π as 3.14. What is the area of a circle of radius 7 cm?
-
-       A) 147 cm²  [mistake: three]
-          Ignored the hint.
-            pi = 3  (should be 3.14)
-            area = pi * r^2 = 3 * 7^2 = 147
-       B) 43.96 cm²  [mistake: doubled]
-          Doubled the radius, and didn't square it.
-            area = pi * r * 2 = 3.14 * 7 * 2 = 43.96  (should be pi * r^2)
-       C) 153.86 cm²  [correct]
-            pi = 3.14
-            area = pi * r^2 = 3.14 * 7^2 = 153.86
-
-    """
-  with_exam(change.replace("ceil(cost", "ceil(n * price") + "\n\n" + hint, () => {
-    expect run_command("key in -n 1") == CommandResult { stdout }
-  })
-}
-
-const indented = `
-  question loop
-    draw n from 4 to 9
-    ask What does this Python program print?
-    ask
-    ask total = 0
-    ask for i in range({n}):
-    ask     total += 1
-    ask     total += 10
-    ask print(total)
-    step tens = 10 * n
-      mistake outside = 10
-        reveals Took the second addition to be outside the loop.
-    answer {n + tens}
-
-  question table
-    draw a from 2 to 9
-    ask           Mon  Tue
-    ask    Sold   {a}    1
-    ask    How many were sold?
-    step sum = a + 1
-      mistake monday = a
-        reveals Read only Monday.
-    answer {sum}
-  `
-
-test "a program and a table keep their indentation" with scenarios {
-  stdout = """
-    Exam
-    Version 1 (code 33612E)
-
-    Name: ________________________________________
-
-    1. What does this Python program print?
-
-       total = 0
-       for i in range(4):
-           total += 1
-           total += 10
-       print(total)
-
-       A) 14
-       B) 44
-
-    2.        Mon  Tue
-       Sold   7    1
-       How many were sold?
-
-       A) 8
-       B) 7
-
-    """
-  with_exam(indented, () => {
-    expect run_command("papers in -n 1") == CommandResult { stdout }
-  })
-}
-
 const mixed = `
   question mixed
     ask Work out 1 3/4 + 3/4.

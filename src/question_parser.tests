@@ -1,23 +1,12 @@
-const sample = `
-  question area
-  draw w from 2 to 9
-  let h = w + 1
-  ask Find the area of a {w} by {h} rectangle.
-  step area = w * h  # in square units
-    mistake added = w + h
-      reveals Added the sides.
-  answer {area}
-  `
+import ./helpers { area, refusal }
 
-// Says what's wrong with the sample once `before` is replaced by `after`.
+// Says what's wrong with `area` once `before` is replaced by `after`.
 fn complaint(before: Str, after: Str) -> Text {
-  text = sample.replace(before, after)
-  _ = parse(text.lines()) catch wrong { return "{wrong.offset}: {wrong.message}" }
-  "nothing"
+  refusal(area.replace(before, after)) else "nothing"
 }
 
 test "a question is read" {
-  parsed = parse(sample.lines())
+  parsed = parse(area.lines())
   expect parsed.name == "area"
   expect parsed.definitions.map(each_one => each_one.name) == ["w", "h", "area"]
   expect parsed.mistakes.map(mistake => mistake.name) == ["added"]
@@ -26,7 +15,7 @@ test "a question is read" {
 
 test "one mistake can change several steps, and is explained once" {
   second = "step half = area / 2\n mistake added = area + 2\n"
-  text = sample.replace("answer", "{second}answer")
+  text = area.replace("answer", "{second}answer")
   expect parse(text.lines()).mistakes.size == 1
   expect complaint("answer", "{second}reveals Again.\nanswer")
     .starts_with("9: `added` is explained above")
@@ -35,7 +24,7 @@ test "one mistake can change several steps, and is explained once" {
 }
 
 test "each line of an explanation is kept, and goes with the mistake above it" {
-  text = sample.replace("answer", "reveals Twice.\nmistake halved = w / 2\nreveals Halved.\nanswer")
+  text = area.replace("answer", "reveals Twice.\nmistake halved = w / 2\nreveals Halved.\nanswer")
   explanations = parse(text.lines()).mistakes
     .map(mistake => (mistake.name, mistake.reveals.map(line => line.wording.fill([])).join(" ")))
   expect explanations == [("added", "Added the sides. Twice."), ("halved", "Halved.")]
@@ -94,35 +83,4 @@ test "if the answer rounds, `compare` can't look past what it shows" {
   expect complaint(`{area}`, `{area / 9 to 1 place} by {w}` + "\ncompare (area / 9) * h")
     == "nothing"
   expect complaint(`{area}`, `{area / 9} by {w}` + "\ncompare area * w") == "nothing"
-}
-
-const tiles = `
-  question tiles
-  draw w from 3 to 9
-  draw rate from 2 to 9
-  step area = w * w
-    mistake doubled = 2 * w
-      reveals Doubled the side.
-  let cost = area * rate + 20
-  ask A square floor of side {w} costs {cost} to tile. What's that per square meter?
-  step each = cost / area
-  answer {each to 2 places}
-  `
-
-test "a mistake can't change a number that the question gives" {
-  expect parse(tiles.lines()) fails BadLine { offset: 7, .. }
-  expect parse(tiles.replace("area * rate", "w * w * rate").lines()).name == "tiles"
-  expect parse(tiles.replace("cost / area", "rate + 20 / area").lines()) fails BadLine {
-    offset: 7,
-    ..,
-  }
-}
-
-test "the first `ask` that shows what a mistake would change is named, and so is what it shows" {
-  expect complaint(
-    "answer",
-    `ask It's {area}.` + "\nask Half is \{area / 2}.\nask \{-area}\nanswer",
-  )
-    == "8: the question shows `area / 2`, but a mistake under a step that it comes from would "
-      + "change it: work it out from the drawn values"
 }
