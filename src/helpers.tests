@@ -31,6 +31,14 @@ pub fn accepted(text: Str, drawn: [Int]) -> Variant? {
   Variant(question_parser.parse(text.lines()), numbers(drawn)) catch _ { none }
 }
 
+// A question with no draws, whose one step has these two formulas.
+pub fn with_one_mistake(correct: Str, mistaken: Str, answer: Str) -> Variant {
+  variant_of(
+    "question q\nask ?\nstep x = {correct}\nmistake m = {mistaken}\nreveals R\nanswer {answer}",
+    [],
+  )
+}
+
 pub fn texts(made: Variant) -> List<Text> { made.choices.map(choice => choice.text) }
 
 const superscripts: List<Text> = ["⁰", "¹", "²", "³", "⁴", "⁵", "⁶", "⁷", "⁸", "⁹"]

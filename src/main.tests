@@ -248,54 +248,6 @@ test "every question that stops the exam is reported in one run" with scenarios 
   })
 }
 
-const mixed = `
-  question mixed
-    ask Work out 1 3/4 + 3/4.
-    step sum = "2 1/2"
-      mistake not-regrouped = "1 3/2"
-        reveals Didn't carry the whole.
-    answer {sum}
-  `
-
-test "a mixed number with an improper fraction can't stand beside its equal" with scenarios {
-  stderr = """
-    in:1: `mixed` has no fair draw. Every one was tried:
-      1  the mistake `not-regrouped` gives the same value as the correct solution
-
-    """
-  with_exam(each(mixed, mixed.replace("2 1/2", "3").replace("1 3/2", "2 5/5")), () => {
-    expect run_command("key in -n 1") == CommandResult { exit_code: 1, stderr }
-  })
-}
-
-test "a mixed number with an improper fraction isn't read with its digits run together"
-    with scenarios {
-  with_exam(mixed.replace("2 1/2", "6.5"), () => {
-    result = run_command("key in -n 1")
-    expect result.exit_code == 0 and result.stdout.contains(") 1 3/2  [mistake: not-regrouped]")
-  })
-}
-
-const domain = `
-  question domain
-    ask Where is 1/(2x - 1) defined?
-    step where = "x ≠ 1/2"
-      mistake decimal = "x ≠ 0.5"
-        reveals Wrote a decimal.
-    answer {where}
-  `
-
-test "a fraction can't stand beside its decimal after a sign such as ≠" with scenarios {
-  stderr = """
-    in:1: `domain` has no fair draw. Every one was tried:
-      1  the mistake `decimal` gives the same value as the correct solution
-
-    """
-  with_exam(domain.replace("≠", each("≠", "≦", "≧", "= ±")), () => {
-    expect run_command("key in -n 1") == CommandResult { exit_code: 1, stderr }
-  })
-}
-
 test "more than 1000 versions are refused, even on a line that an option replaces" with scenarios {
   with_exam(quiz, () => {
     expect run_command("papers in --versions 1001") == CommandResult {

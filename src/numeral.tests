@@ -1,3 +1,9 @@
+// An amount in quotes counts by its value, so two spellings of one amount can't both be choices.
+import server/scenarios { CommandResult, run_command }
+import ./command_helpers { with_exam }
+import ./helpers { accepted, in_superscript, with_one_mistake }
+import ./solution { Unfair }
+
 fn value_of(text: Str) -> Text { spelled_number(text)?.exact_text() else "nothing" }
 
 test "a mixed number is its whole part and its fraction" {
@@ -60,3 +66,183 @@ test "what only looks like one number isn't read as one" {
 }
 
 test "any text can be read" (text: Text) { _ = with_plain_number(text) }
+
+test "a number in quotes keeps its value beside a unit, or with commas or a percent sign" {
+  (correct, mistaken) = each(
+    ("1,000", "1000"),
+    ("50%", "0.5"),
+    ("0.5 m", "1/2 m"),
+    ("$5", "$5.00"),
+    ("1¹\u{2044}₂", "3/2"),
+  )
+  expect with_one_mistake("\"{correct}\"", "\"{mistaken}\"", `{x}`) fails Unfair {
+    run: :mistaken(0),
+    flaw: :same_value(:correct),
+  }
+}
+
+const mixed = `
+  question mixed
+    ask Work out 1 3/4 + 3/4.
+    step sum = "2 1/2"
+      mistake not-regrouped = "1 3/2"
+        reveals Didn't carry the whole.
+    answer {sum}
+  `
+
+test "a mixed number with an improper fraction can't stand beside its equal" with scenarios {
+  stderr = """
+    in:1: `mixed` has no fair draw. Every one was tried:
+      1  the mistake `not-regrouped` gives the same value as the correct solution
+
+    """
+  with_exam(each(mixed, mixed.replace("2 1/2", "3").replace("1 3/2", "2 5/5")), () => {
+    expect run_command("key in -n 1") == CommandResult { exit_code: 1, stderr }
+  })
+}
+
+test "a mixed number with an improper fraction isn't read with its digits run together"
+    with scenarios {
+  with_exam(mixed.replace("2 1/2", "6.5"), () => {
+    result = run_command("key in -n 1")
+    expect result.exit_code == 0 and result.stdout.contains(") 1 3/2  [mistake: not-regrouped]")
+  })
+}
+
+const domain = `
+  question domain
+    ask Where is 1/(2x - 1) defined?
+    step where = "x ≠ 1/2"
+      mistake decimal = "x ≠ 0.5"
+        reveals Wrote a decimal.
+    answer {where}
+  `
+
+test "a fraction can't stand beside its decimal after a sign such as ≠" with scenarios {
+  stderr = """
+    in:1: `domain` has no fair draw. Every one was tried:
+      1  the mistake `decimal` gives the same value as the correct solution
+
+    """
+  with_exam(domain.replace("≠", each("≠", "≦", "≧", "= ±")), () => {
+    expect run_command("key in -n 1") == CommandResult { exit_code: 1, stderr }
+  })
+}
+
+type Spelling =
+  | decimal
+  | padded
+  | with_commas
+  | fraction
+  | mixed
+  | loosely_mixed
+  | one_character
+  | raised
+  | percent
+
+type Sign = plain | plus | hyphen | minus
+
+data Amount {
+  is_large: Bool,
+  units: Units,
+  quarters: Quarters,
+  sign: Sign,
+  spelling: Spelling,
+  borrowed: Borrowed,  // How many of its units a mixed number writes as quarters.
+}
+
+type Units = Int where 1 <= it <= 2
+type Quarters = Int where 0 <= it <= 3
+type Borrowed = Int where 0 <= it <= 2
+
+fn Amount.whole(self) -> Int {
+  if @is_large { 1_000_000 * @units } else { @units }
+}
+
+fn Amount.size(self) -> Int { 4 * @whole() + @quarters }
+
+fn Amount.value(self) -> Int {
+  if @sign is :hyphen | :minus { -@size() } else { @size() }
+}
+
+fn Amount.text(self) -> Text {
+  (whole, hundredths) = (@whole(), 25 * @quarters)
+  borrowed = min(@borrowed, whole)
+  (kept, top) = (whole - borrowed, 4 * borrowed + @quarters)
+  digits = match @spelling {
+    :decimal => "{whole}.{hundredths}"
+    :padded => "{whole}.{hundredths}00"
+    :with_commas => "{whole.with_commas()}.{hundredths}"
+    :fraction => "{@size()}/4"
+    :mixed => "{kept.with_commas()} {top}/4"
+    :loosely_mixed => "{kept}  {top} \u{2215} 4"
+    :one_character => "{whole}{["", "¼", "½", "¾"][@quarters]}"
+    :raised => "{kept}{in_superscript(top)}\u{2044}₄"
+    :percent => "{(25 * @size()).with_commas()}%"
+  }
+
+  ["", "+", "-", "−"][Int(@sign)] + digits
+}
+
+table Setting | before: Str | after: Str {
+  bare        | ""          | ""
+  unit        | ""          | " m²"
+  money       | "$"         | ""
+  equation    | "x₁ = "     | "."
+}
+
+test "two amounts in quotes are refused just when they're equal, however they're spelled" (
+  first: Amount,
+  other: Amount,
+  setting: Setting,
+) {
+  second = each(other, Amount {
+    ..first,
+    spelling: other.spelling,
+    sign: other.sign,
+    borrowed: other.borrowed,
+  })
+
+  made = accepted(
+    """
+      question q
+      ask ?
+      step x = "{setting.before}{first.text()}{setting.after}"
+        mistake m = "{setting.before}{second.text()}{setting.after}"
+          reveals R
+      answer \{x}
+      """,
+    [],
+  )
+
+  // "1¼" and "11/4" differ in value, but are refused for their look.
+  is_alike = look(first.text()) == look(second.text())
+  expect (made is none) == (first.value() == second.value() or is_alike)
+}
+
+// Each sign that NOTES.md lists, and some other ways to type one.
+const signs = "= ≠ < > ≤ ≥ ≦ ≧ ≈ ± ≮ ≯ ≰ ≱ ≉ $ € != <= ⩽ ⩾ ＝ =\u{338} =±"
+
+test "an amount has its value after any sign, and the sign still counts" (amount: Amount) {
+  sign = each(signs.words().list())
+  (other_sign, quarters, is_equal) = each(
+    (sign, amount.quarters, true),
+    (sign, (amount.quarters + 1) % 4, false),
+    (if sign is "=" | "＝" { "≠" } else { "=" }, amount.quarters, false),
+  )
+
+  other = Amount { ..amount, quarters, spelling: :padded }
+  made = accepted(
+    """
+      question q
+      ask ?
+      step x = "x {sign} {amount.text()}"
+        mistake m = "x{other_sign}{other.text()}"
+          reveals R
+      answer \{x}
+      """,
+    [],
+  )
+
+  expect (made is none) == is_equal
+}

@@ -83,3 +83,37 @@ test "one question with its factors in the other order isn't another version" {
   made = versions(factoring, "", 4)
   expect made.different == 3 and Set.of(prompts(made)[..3]).size == 3
 }
+
+type Highest = Int where 2 <= it <= 5
+type Order = as_drawn | sorted | rounded | rounded_and_noisy
+
+test "each wording with just one answer is used once before any is used again" (
+  seed: Text,
+  highest: Highest,
+  order: Order,
+) {
+  (noise, answer) = match order {
+    :as_drawn => ("0", `{x} and {q}`)
+    :sorted => ("0", `{min(x, q)} and {max(x, q)}`)
+    :rounded => ("0", `{x to 1 place} and {q to 1 place}`)
+    :rounded_and_noisy => ("0, 0.01", `{x to 1 place} and {q to 1 place}`)
+  }
+
+  asked = parse_question("""
+    question roots
+      draw p from 1 to {highest}
+      draw q from 1 to {highest}
+      draw noise from {noise}
+      ask Which two numbers have the sum \{p + q} and the product \{p * q}?
+      step x = p + noise
+        mistake negated = -p
+          reveals R
+      answer {answer}
+      compare min(x, q), max(x, q)
+    """)
+
+  pairs = highest * (highest + 1) / 2
+  made = versions(asked, seed, pairs + 1)
+  expect Set.of(made.variants[..pairs].map(version => version.prompt)).size == pairs
+  expect made.different == pairs
+}

@@ -1,13 +1,7 @@
-import ./helpers { equation, limited_question, numbers, parse_question, texts, variant_of }
-import ./solution { Flaw }
-
-// A question with no draws, whose one step has these two formulas.
-fn with_one_mistake(correct: Str, mistaken: Str, answer: Str) -> Variant {
-  variant_of(
-    "question q\nask ?\nstep x = {correct}\nmistake m = {mistaken}\nreveals R\nanswer {answer}",
-    [],
-  )
+import ./helpers {
+  equation, limited_question, numbers, parse_question, texts, variant_of, with_one_mistake,
 }
+import ./solution { Flaw }
 
 const same_value_as_correct = Unfair { run: :mistaken(0), flaw: :same_value(:correct) }
 const same_look_as_correct = Unfair { run: :mistaken(0), flaw: :same_look(:correct) }
@@ -93,17 +87,6 @@ test "equal values that are printed differently are unfair" {
     pair + "min(x, 5 - x), max(x, 5 - x)",
   ) fails same_value_as_correct
   expect texts(with_one_mistake("2", "3", pair + "x, 5 - x")) == ["2 and 3", "3 and 2"]
-}
-
-test "a number in quotes keeps its value beside a unit, or with commas or a percent sign" {
-  (correct, mistaken) = each(
-    ("1,000", "1000"),
-    ("50%", "0.5"),
-    ("0.5 m", "1/2 m"),
-    ("$5", "$5.00"),
-    ("1¹\u{2044}₂", "3/2"),
-  )
-  expect with_one_mistake("\"{correct}\"", "\"{mistaken}\"", `{x}`) fails same_value_as_correct
 }
 
 const same_once_rounded = Unfair { run: :mistaken(0), flaw: :same_once_rounded(:correct) }
