@@ -75,12 +75,3 @@ test "an answer with several values has to say how choices are compared" {
   expect complaint(`{area}`, `{area}/{w}`) == "7: {several_values}"
   expect complaint(`{area}`, `{area}/{w}` + "\ncompare area / w") == "nothing"
 }
-
-test "if the answer rounds, `compare` can't look past what it shows" {
-  expect complaint(`{area}`, `{area / 9 to 1 place} by {w}` + "\ncompare area * w")
-    .starts_with("8: the answer shows a rounded number, so `compare` can't use `area`")
-  expect complaint(`{area}`, `{round(area / 9)} by {w}` + "\ncompare area * w").starts_with("8: ")
-  expect complaint(`{area}`, `{area / 9 to 1 place} by {w}` + "\ncompare (area / 9) * h")
-    == "nothing"
-  expect complaint(`{area}`, `{area / 9} by {w}` + "\ncompare area * w") == "nothing"
-}

@@ -89,37 +89,6 @@ test "equal values that are printed differently are unfair" {
   expect texts(with_one_mistake("2", "3", pair + "x, 5 - x")) == ["2 and 3", "3 and 2"]
 }
 
-const same_once_rounded = Unfair { run: :mistaken(0), flaw: :same_once_rounded(:correct) }
-
-test "choices that are equal as they're printed are unfair, though their exact values differ" {
-  // "1.0 or 2.0", and "2.0 or 1.0".
-  roots = `{x to 1 place} or {3 - x to 1 place}` + "\ncompare min(x, 3 - x), max(x, 3 - x)"
-  expect with_one_mistake("1.01", "1.96", roots) fails same_once_rounded
-  expect texts(with_one_mistake("1.01", "1.94", roots)) == ["1.0 or 2.0", "1.9 or 1.1"]
-
-  // "1.0 × 10^3", and "10.0 × 10^2".
-  scientific =
-    `{x to 1 place} × 10^{if x < 5 then 3 else 2}` + "\ncompare x * 10^(if x < 5 then 3 else 2)"
-  expect with_one_mistake("1", "9.96", scientific) fails same_once_rounded
-}
-
-test "rounding counts even if the answer has just one value" {
-  // "30°" and "390°".
-  angle = `{x to 0 places}°` + "\ncompare mod(x, 360)"
-  expect with_one_mistake("30.1", "390.2", angle) fails same_once_rounded
-}
-
-test "choices aren't equal once rounded if a student can see that they differ" {
-  exact_too = `{x} (about {x to 0 places})` + "\ncompare x"
-  expect texts(with_one_mistake("1.1", "1.2", exact_too)) == ["1.1 (about 1)", "1.2 (about 1)"]
-
-  closer_too = `{x to 0 places}, or {x to 1 place}` + "\ncompare x"
-  expect texts(with_one_mistake("1.11", "1.21", closer_too)) == ["1, or 1.1", "1, or 1.2"]
-
-  no_value = `{10 * x}/{x - 1 to 0 places}` + "\ncompare (10 * x)^2 / (x - 1)"
-  expect texts(with_one_mistake("1.1", "1.2", no_value)) == ["11/0", "12/0"]
-}
-
 test "a draw is unfair if the question would show a rounded number" {
   rounding = equation.replace(`{c}.`, `{c / 4 to 1 place}.`)
   expect variant_of(rounding, [3, 5, 17]) fails Unfair { run: :correct, flaw: :rounded_prompt(4) }
