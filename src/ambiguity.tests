@@ -1,9 +1,93 @@
-// Writes a question as a list of draws, and compares what each command does with what comes of
-// looking at every pair of them.
-import server/scenarios
+// A question is refused if its wording doesn't settle its answer, unless it says `choices decide`.
+import server/scenarios { run_command }
 import ./command_helpers { every_command, run_on, with_exam, with_files }
-import ./helpers { parse_question }
+import ./helpers { equation, multiple, parse_question }
 import ./search
+
+test "a question whose choices decide is printed with no warning" with scenarios {
+  with_exam(multiple, () => {
+    result = run_command("print in -n 2")
+    expect result.exit_code == 0 and result.stderr == ""
+    expect result.stdout.lines().filter(line => line.contains("code") or line.contains(") ")) == [
+      "Version 1 (code 8E52CA)",
+      "   A) 67",
+      "   B) 42",
+      "   C) 43",
+      "Version 2 (code 5CB3A4)",
+      "   A) 56",
+      "   B) 87",
+      "   C) 57",
+      "Key to version 1 (code 8E52CA)",
+      "   A) 67  [mistake: ends-in-7]",
+      "   B) 42  [correct]",
+      "   C) 43  [mistake: off]",
+      "Key to version 2 (code 5CB3A4)",
+      "   A) 56  [correct]",
+      "   B) 87  [mistake: ends-in-7]",
+      "   C) 57  [mistake: off]",
+    ]
+  })
+}
+
+const root = `
+  question root
+    draw a from -3, 3
+    ask Give a number whose square is {a^2}.
+    step x = a
+      mistake sign = -a
+        reveals Took the other sign.
+      mistake halved = a^2 / 2
+        reveals Halved.
+    answer {x}
+  `
+
+const rectangle = `
+  question rectangle
+    draw w from 2 to 9
+    draw h from 2 to 9
+    ask A rectangle is {w} cm wide and {w} cm high. What's its area?
+    step area = w * h
+      mistake added = w + h
+        reveals Added.
+    answer {area}
+  `
+
+// With no seed, it takes over 1,000 draws for two to be worded alike.
+const total = `
+  question total
+    draw a from 100 to 2099
+    draw b from 100 to 2099
+    draw c from 1 to 50
+    ask Work out {a} + {b} - c.
+    step x = a + b - c
+      mistake added = a + b + c
+        reveals Added.
+    answer {x}
+  `
+
+test "wording that doesn't settle the answer stops every command" with scenarios {
+  (name, text) = each(("root", root), ("rectangle", rectangle), ("total", total))
+  with_exam(text, () => {
+    result = run_on("in", each(every_command), "-n 1")
+    expect result.exit_code == 1 and result.stdout == ""
+    expect result.stderr.starts_with("in:1: `{name}` can have the answer `")
+    expect result.stderr.contains("`choices decide`")
+  })
+}
+
+test "every question that stops the exam is reported in one run" with scenarios {
+  with_exam([root, equation + "\nrequire a > 9", multiple, rectangle].join("\n"), () => {
+    result = run_command("print in -n 2")
+    expect result.exit_code == 1 and result.stdout == ""
+    headlines = result.stderr.lines().filter(line => line.starts_with("in:"))
+    expect headlines.map(line => line.words().list()[..2].join(" "))
+      == ["in:1: `root`", "in:10: `equation`", "in:35: `rectangle`"]
+    expect result.stderr.contains("`3` or `-3`") or result.stderr.contains("`-3` or `3`")
+  })
+}
+
+// The model below writes a question as a list of draws, and compares what each command does with
+// what comes of looking at every pair of them.
 
 // Rows that have the same `meaning` are the same to a student.
 table Prompt | text: Str   | meaning: Int {

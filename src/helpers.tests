@@ -78,6 +78,23 @@ pub const equation = `
     answer x = {x}
   `
 
+pub const quiz = "title Quiz\ninstructions Circle one.\nversions 2\n{equation}\n"
+
+// The student needs its choices, since its wording fits many answers.
+pub const multiple = `
+  question mult
+    draw k from 2 to 9
+    ask Which of these is a multiple of 7?
+    choices decide
+    step x = 7 * k
+      mistake ends-in-7 = 10 * k + 7
+        reveals Ends in 7.
+      mistake off = 7 * k + 1
+        reveals Off by one.
+    require mod(x, 7) != 0 or x = 7 * k in every choice
+    answer {x}
+  `
+
 // Its keys are 1-C 2-A 3-C with the code 759479, 1-B 2-A 3-A with 00B05B, and 1-B 2-C 3-C with
 // 135E69.
 pub const three_questions = `

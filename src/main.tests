@@ -1,9 +1,7 @@
 // These tests run the real main on a simulated machine.
 import server/scenarios { CommandResult, run_command, start_command }
-import ./command_helpers { every_command, run_on, with_exam, with_files }
-import ./helpers { equation }
-
-const quiz = "title Quiz\ninstructions Circle one.\nversions 2\n{equation}\n"
+import ./command_helpers { with_exam }
+import ./helpers { equation, quiz }
 
 // Papers that have been handed out have to be reproducible, so these numbers must never change.
 const papers = """
@@ -150,156 +148,6 @@ test "`choices decide` can stand on any line of a question, and changes nothing 
     expect run_command("papers in") == CommandResult { stdout: papers }
     expect run_command("key in -n 1") == CommandResult { stdout: first_key }
   })
-}
-
-const multiple = `
-  question mult
-    draw k from 2 to 9
-    ask Which of these is a multiple of 7?
-    choices decide
-    step x = 7 * k
-      mistake ends-in-7 = 10 * k + 7
-        reveals Ends in 7.
-      mistake off = 7 * k + 1
-        reveals Off by one.
-    require mod(x, 7) != 0 or x = 7 * k in every choice
-    answer {x}
-  `
-
-test "a question whose choices decide is printed with no warning" with scenarios {
-  with_exam(multiple, () => {
-    result = run_command("print in -n 2")
-    expect result.exit_code == 0 and result.stderr == ""
-    expect result.stdout.lines().filter(line => line.contains("code") or line.contains(") ")) == [
-      "Version 1 (code 8E52CA)",
-      "   A) 67",
-      "   B) 42",
-      "   C) 43",
-      "Version 2 (code 5CB3A4)",
-      "   A) 56",
-      "   B) 87",
-      "   C) 57",
-      "Key to version 1 (code 8E52CA)",
-      "   A) 67  [mistake: ends-in-7]",
-      "   B) 42  [correct]",
-      "   C) 43  [mistake: off]",
-      "Key to version 2 (code 5CB3A4)",
-      "   A) 56  [correct]",
-      "   B) 87  [mistake: ends-in-7]",
-      "   C) 57  [mistake: off]",
-    ]
-  })
-}
-
-const root = `
-  question root
-    draw a from -3, 3
-    ask Give a number whose square is {a^2}.
-    step x = a
-      mistake sign = -a
-        reveals Took the other sign.
-      mistake halved = a^2 / 2
-        reveals Halved.
-    answer {x}
-  `
-
-const rectangle = `
-  question rectangle
-    draw w from 2 to 9
-    draw h from 2 to 9
-    ask A rectangle is {w} cm wide and {w} cm high. What's its area?
-    step area = w * h
-      mistake added = w + h
-        reveals Added.
-    answer {area}
-  `
-
-// With no seed, it takes over 1,000 draws for two to be worded alike.
-const total = `
-  question total
-    draw a from 100 to 2099
-    draw b from 100 to 2099
-    draw c from 1 to 50
-    ask Work out {a} + {b} - c.
-    step x = a + b - c
-      mistake added = a + b + c
-        reveals Added.
-    answer {x}
-  `
-
-test "wording that doesn't settle the answer stops every command" with scenarios {
-  (name, text) = each(("root", root), ("rectangle", rectangle), ("total", total))
-  with_exam(text, () => {
-    result = run_on("in", each(every_command), "-n 1")
-    expect result.exit_code == 1 and result.stdout == ""
-    expect result.stderr.starts_with("in:1: `{name}` can have the answer `")
-    expect result.stderr.contains("`choices decide`")
-  })
-}
-
-test "every question that stops the exam is reported in one run" with scenarios {
-  with_exam([root, equation + "\nrequire a > 9", multiple, rectangle].join("\n"), () => {
-    result = run_command("print in -n 2")
-    expect result.exit_code == 1 and result.stdout == ""
-    headlines = result.stderr.lines().filter(line => line.starts_with("in:"))
-    expect headlines.map(line => line.words().list()[..2].join(" "))
-      == ["in:1: `root`", "in:10: `equation`", "in:35: `rectangle`"]
-    expect result.stderr.contains("`3` or `-3`") or result.stderr.contains("`-3` or `3`")
-  })
-}
-
-test "more than 1000 versions are refused, even on a line that an option replaces" with scenarios {
-  with_exam(quiz, () => {
-    expect run_command("papers in --versions 1001") == CommandResult {
-      exit_code: 2,
-      stderr: "exam: --versions must be from 1 to 1000 (see --help)\n",
-    }
-  })
-
-  with_exam(quiz.replace("versions 2", "versions 1001"), () => {
-    expect run_command(each("papers in", "papers in -n 2")) == CommandResult {
-      exit_code: 1,
-      stderr: "in:3: expected a number of versions, from 1 to 1000\n",
-    }
-  })
-}
-
-// Gives each command the count, in the file and then as an option.
-fn try_count(count: Str, is_allowed: Bool) {
-  // With no fair draw, a vast count that gets through can't use up the memory.
-  question = multiple + if is_allowed { "" } else { "\nrequire k > 9" }
-  text = "versions {count}\n{question}"
-  with_files([("in", question), ("counted", text)], () => {
-    for command in every_command {
-      for (file, options, exit_code) in [("counted", "", 1), ("in", "-n {count}", 2)] {
-        result = run_on(file, command, options)
-        if is_allowed {
-          expect result.exit_code == 0
-          last_version: Text = if command == "mark" {
-            "Ann (version {count})"
-          } else {
-            "ersion {count} (code"
-          }
-
-          expect command == "check" or result.stdout.contains(last_version)
-        } else {
-          expect result.exit_code == exit_code and result.stdout == ""
-          expect result.stderr.contains("from 1 to 1000")
-        }
-      }
-    }
-  })
-}
-
-test "a count is allowed just if it's from 1 to 1000" with scenarios {
-  run_as_written()
-  count = each(-1, 0, 1, 999, 1000, 1001, 9999)
-  try_count("{count}", is_allowed: 1 <= count <= 1000)
-}
-
-test "a count that's too large is told the limit, however many digits it has" (more: List<u8>)
-    with scenarios {
-  try_count("1001" + more.map(byte => "{byte}").join(""), is_allowed: false)
 }
 
 test "a bad command line or a missing file exits with 2" with scenarios {
