@@ -1,7 +1,4 @@
-import ./helpers {
-  equation, limited_question, numbers, parse_question, texts, variant_of, with_one_mistake,
-}
-import ./solution { Flaw }
+import ./helpers { equation, numbers, parse_question, texts, variant_of, with_one_mistake }
 
 const same_value_as_correct = Unfair { run: :mistaken(0), flaw: :same_value(:correct) }
 const same_look_as_correct = Unfair { run: :mistaken(0), flaw: :same_look(:correct) }
@@ -119,78 +116,5 @@ test "a draw is accepted just when whole-number arithmetic says that it's fair" 
         expect is_accepted == is_fair
       }
     }
-  }
-}
-
-test "a limit keeps the mistakes that are named first, and each keeps all of its steps" {
-  text = `
-    question q
-      ask ?
-      step x = 0
-        mistake zebra = 1
-          reveals R
-        mistake apple = 2
-          reveals R
-      step y = x
-        mistake mango = x + 30
-          reveals R
-        mistake zebra = x + 40
-      answer {y}
-    `
-  (limit, choices) = each((2, "0 41"), (3, "0 41 2"), (4, "0 41 2 30"), (26, "0 41 2 30"))
-  asked = limited_question(text, limit)
-  expect (asked.mistakes + asked.left_out).map(named => named.name) == ["zebra", "apple", "mango"]
-  expect texts(Variant(asked, [])).join(" ") == choices
-}
-
-// A question whose correct answer is 1, with two choices. Its mistake `offered` gives 2.
-fn with_left_out(lines: Str, answer: Str = `{x}`) -> Variant {
-  text = "question q\nask ?\nstep x = 1\nmistake offered = 2\nreveals R\n{lines}\nanswer {answer}"
-  Variant(limited_question(text, 2), [])
-}
-
-test "a left-out mistake needn't meet the conditions, have a value or change the answer" {
-  lines = each(
-    "mistake m = -3\nreveals R\nrequire x > 0 in every choice",
-    "mistake m = 3\nreveals R\nrequire 1 / (x - 3) < 0 in every choice",
-    "mistake m = 1 / 0\nreveals R",
-    "mistake m = 9^9^9\nreveals R",
-    "mistake m = 3\nreveals R\nstep y = 1 / (x - 3)",
-    "mistake m = 3\nreveals R\ncompare 1 / (x - 3)",
-    "mistake m = 3\nreveals \{1 / 0}",
-    "mistake m = 1\nreveals R",
-    "mistake m = 3\nreveals R\nmistake n = 3\nreveals R",
-  )
-
-  expect texts(with_left_out(lines)) == ["1", "2"]
-}
-
-test "a draw is unfair if a left-out mistake leads to a wrong choice" {
-  offered: Run = :mistaken(0)
-  (formula, answer, flaw) = each(
-    ("2", `{x}`, Flaw.same_value(offered)),
-    ("-2", `{x}` + "\ncompare x^2", Flaw.same_value(offered)),
-    ("2.01", `{x to 1 place}`, Flaw.same_look(offered)),
-    ("362.1", `{x to 0 places}°` + "\ncompare mod(x, 360)", Flaw.same_once_rounded(offered)),
-  )
-
-  // It may come after one that has no value.
-  lines = "mistake stuck = 1 / 0\nreveals R\nmistake m = {formula}\nreveals R"
-  found: Unfair? = {
-    _ = with_left_out(lines, answer)
-    none
-  } catch unfair {
-    unfair
-  }
-
-  expect found == Unfair { run: :mistaken(2), flaw }
-}
-
-test "a left-out mistake can lead to a wrong choice though it breaks a condition or its `reveals`" {
-  (reveals, condition) = each(("R", "require x > 0 in every choice"), (`{1 / (x + 2)}`, ""))
-  lines = "mistake m = -2\nreveals {reveals}\n{condition}"
-  expect with_left_out(lines, `{abs(x)}`) fails Unfair {
-    run: :mistaken(1),
-    flaw: :same_value(:mistaken(0)),
   }
 }

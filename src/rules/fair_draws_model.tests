@@ -2,7 +2,7 @@
 // gets by trying every draw. This covers what the proofs take on trust: that a question is read,
 // worked out and worded as it was written. The model shares no code with the program.
 import server/scenarios { run_command }
-import ./command_helpers { with_exam }
+import ../command_helpers { with_exam }
 
 data Ratio { top: Int, bottom: Int }
 

@@ -1,7 +1,7 @@
-// These tests run `exam mark` on a simulated machine.
+// What `exam mark` prints, and its exit codes. marking.tests has the rules for a single row.
 import server/scenarios { CommandResult, run_command, start_command }
-import ./command_helpers { every_command, run_on, with_exam, with_files }
-import ./helpers { sample, three_questions }
+import ../command_helpers { every_command, run_on, with_exam, with_files }
+import ../helpers { sample, three_questions }
 
 const class = """
   name,version,code,1,2,3

@@ -1,8 +1,8 @@
 // Marks random classes as the teacher did, from the printed keys, and compares all that `mark`
 // prints. The model here shares no code with the program.
 import server/scenarios { CommandResult, run_command }
-import ./command_helpers { with_exam }
-import ./helpers { three_questions }
+import ../command_helpers { with_exam }
+import ../helpers { three_questions }
 
 const question_names: List<Text> = ["equation", "inequality", "square"]
 

@@ -1,7 +1,7 @@
 // Writes questions with many mistakes at random, and compares `--choices` with the copy that the
 // teacher made by deleting lines. The model here shares no code with the program.
 import server/scenarios { run_command }
-import ./command_helpers { with_files }
+import ../command_helpers { with_files }
 
 type Name = zebra | apple | mango | kiwi | fig | plum
 type Shift = Int where -12 <= it <= 12
