@@ -138,3 +138,20 @@ pub const three_questions = `
         reveals Added 2 to {n}.
     answer {y}
   `
+
+// With `-n 2`, its codes are 08F9E3 and F84BFF. Two of its mistakes agree on 5 by 20 and 6 by 12.
+pub const clash = `
+  title Clash
+  question area
+    draw w from 5 to 6
+    draw h from 12, 14, 20
+    ask A rectangle is {w} cm by {h} cm. What is its area?
+    step area = w * h
+      mistake perimeter = 2 * (w + h)
+        reveals Found the perimeter.
+      mistake added = w + h
+        reveals Added the sides.
+      mistake halved = w * h / 2
+        reveals Halved, as for a triangle.
+    answer {area} cm²
+  `

@@ -111,6 +111,42 @@ test "`check` accounts for every draw" with scenarios {
   })
 }
 
+test "`check` has a line for each kind of flaw" with scenarios {
+  text = `
+    question share
+      draw n from 0 to 8
+      ask Share 12 among twice {n / 2 to 0 places} people.
+      step x = 12 / n
+        mistake off = if n = 2 then 6 else if n = 4 then 3.01 else 12 * n
+          reveals Slipped.
+      require n != 8
+      answer {x to 1 place}
+    question roots
+      draw k from 1.94, 1.96
+      ask Give both roots, near {k}.
+      step x = 1.01
+        mistake swapped = k
+          reveals Started from the other root.
+      answer {x to 1 place} or {3 - x to 1 place}
+      compare min(x, 3 - x), max(x, 3 - x)
+    `
+  stdout = """
+    share: 2 choices; fair draws: 1 among all 9
+      4  line 3 would show a rounded number
+      1  line 4 divides by zero
+      1  the condition on line 7 isn't met
+      1  the mistake `off` gives the same value as the correct solution
+      1  the mistake `off` is printed the same as the correct solution
+
+    roots: 2 choices; fair draws: 1 among all 2
+      1  the mistake `swapped` gives the same value as the correct solution, once both are rounded
+
+    """
+  with_exam(text, () => {
+    expect run_command("check in -n 1") == CommandResult { stdout }
+  })
+}
+
 test "a bad exam prints no papers" with scenarios {
   with_exam(quiz + "step y = 2x", () => {
     expect run_command("papers in")
@@ -136,6 +172,58 @@ test "a warning doesn't stop the papers, and isn't on them" with scenarios {
     expect result.exit_code == 0 and result.stdout.count("Solve 7x + 3 = 31.") == 2
     expect result.stderr.starts_with("in:4: warning: `equation` has only 1 different fair draw,")
     expect not result.stdout.contains("warning")
+  })
+}
+
+test "versions that share a draw share its code, if their choices fall in the same order"
+    with scenarios {
+  text = `
+    question square
+      draw n from 2, 3, 3, 4
+      ask What is {n} squared?
+      step y = n^2
+        mistake doubled = 2 * n
+          reveals Doubled {n}.
+      answer {y}
+    `
+  stdout = """
+    Exam
+    Version 1 (code C74139)
+
+    Name: ________________________________________
+
+    1. What is 3 squared?
+
+       A) 9
+       B) 6
+    \u{c}
+    Exam
+    Version 2 (code 48D2B5)
+
+    Name: ________________________________________
+
+    1. What is 4 squared?
+
+       A) 16
+       B) 8
+    \u{c}
+    Exam
+    Version 3 (code C74139)
+
+    Name: ________________________________________
+
+    1. What is 3 squared?
+
+       A) 9
+       B) 6
+
+    """
+  stderr = """
+    in:1: warning: `square` has only 2 different fair draws, so some versions share its numbers
+
+    """
+  with_exam(text, () => {
+    expect run_command("papers in -n 3") == CommandResult { stdout, stderr }
   })
 }
 

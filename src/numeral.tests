@@ -129,6 +129,26 @@ test "a fraction can't stand beside its decimal after a sign such as ≠" with s
   })
 }
 
+test "an amount has its value after a sign that's struck through" with scenarios {
+  text = `
+    question bound
+      draw other from "x ≮ 1.5", "x≮1 1 / 2", "x ≮ 150%", "x < 3/2", "x ≮ 11/2", "x ≮ -1 1/2"
+      ask Which says that x isn't below 3/2, unlike {other}?
+      step said = "x ≮ 3/2"
+        mistake misread = other
+          reveals Misread it.
+      answer {said}
+    `
+  stdout = """
+    bound: 2 choices; fair draws: 3 among all 6
+      3  the mistake `misread` gives the same value as the correct solution
+
+    """
+  with_exam(text, () => {
+    expect run_command("check in -n 1") == CommandResult { stdout }
+  })
+}
+
 type Spelling =
   | decimal
   | padded

@@ -2,7 +2,7 @@
 // to a wrong choice.
 import server/scenarios { CommandResult, run_command }
 import ../command_helpers { every_command, run_on, with_exam }
-import ../helpers { limited_question, texts }
+import ../helpers { clash, limited_question, texts }
 import ../solution { Flaw, Run, Unfair }
 import ../variant { Variant }
 
@@ -582,4 +582,15 @@ test "a left-out mistake can lead to a wrong choice though it breaks a condition
     run: :mistaken(1),
     flaw: :same_value(:mistaken(0)),
   }
+}
+
+test "`check` counts the draws that a left-out mistake costs" with scenarios {
+  stdout = """
+    area: 3 choices; fair draws: 4 among all 6
+      2  the left-out mistake `halved` gives the same value as the mistake `perimeter`
+
+    """
+  with_exam(clash, () => {
+    expect run_command("check in --choices 3") == CommandResult { stdout }
+  })
 }

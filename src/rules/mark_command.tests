@@ -1,7 +1,7 @@
 // What `exam mark` prints, and its exit codes. marking.tests has the rules for a single row.
 import server/scenarios { CommandResult, run_command, start_command }
 import ../command_helpers { every_command, run_on, with_exam, with_files }
-import ../helpers { sample, three_questions }
+import ../helpers { clash, sample, three_questions }
 
 const class = """
   name,version,code,1,2,3
@@ -128,6 +128,20 @@ test "the table" with scenarios {
   })
 }
 
+test "a tab is a space, a version can begin with 0, and case tells two names apart" with scenarios {
+  rows = "Ann\tLee ,01,\t08f9e3,b\n \"Bo\" ,2,F84BFF,B\nbo,2,F84BFF,-\n"
+  stdout = """
+    name,version,score,area
+    Ann Lee,1,0,mistake: halved
+    Bo,2,1,correct
+    bo,2,0,
+
+    """
+  with_files([("in", clash), ("a.csv", rows)], () => {
+    expect run_command("mark in a.csv -n 2 --csv") == CommandResult { stdout }
+  })
+}
+
 test "no other command takes `--csv`" with scenarios {
   with_exam(three_questions, () => {
     expect run_on("in", each(every_command.filter(command => command != "mark")), "--csv")
@@ -173,6 +187,18 @@ test "every bad row is reported in one run" with scenarios {
   with_files([("in", three_questions), ("a.csv", rows)], () => {
     expect run_command("mark in a.csv{each("", " --csv")}")
       == CommandResult { exit_code: 1, stderr }
+  })
+}
+
+test "a name with a control character is reported below a row with broken quoting" with scenarios {
+  rows = "Ann,1,08F9E3,A\nB\"o,1,08F9E3,A\nCy\u{1b},2,F84BFF,A\n"
+  stderr = """
+    a.csv:2: an unquoted cell contains a quote
+    a.csv:3: the name has the control character U+001B
+
+    """
+  with_files([("in", clash), ("a.csv", rows)], () => {
+    expect run_command("mark in a.csv -n 2") == CommandResult { exit_code: 1, stderr }
   })
 }
 

@@ -68,6 +68,53 @@ test "a negative number or a fraction is in brackets before a power" with scenar
   })
 }
 
+test "a superscript letter needs `in brackets`, and so does an answer's power" with scenarios {
+  instructions = "instructions  Rules:\ninstructions\ninstructions\t\t\t\tNo calculators.\n"
+  text = `
+    question power
+      draw a from -3
+      draw p from "²"
+      ask With n = 2, work out {a in brackets}ⁿ, which is {a}{p} and not {a}ⁿ.
+      step base = -a
+        mistake doubled = 2 * a
+          reveals Wrote {base}² for {a}².
+      answer {base in brackets}²
+      compare base^2
+    `
+  stdout = """
+    Exam
+    Version 1 (code 067EF5)
+
+    Name: ________________________________________
+
+    Rules:
+
+      No calculators.
+
+    1. With n = 2, work out (-3)ⁿ, which is (-3)² and not -3ⁿ.
+
+       A) (-6)²
+       B) 3²
+    \u{c}
+    Exam
+    Key to version 1 (code 067EF5)
+
+    Answers: 1-B
+
+    1. With n = 2, work out (-3)ⁿ, which is (-3)² and not -3ⁿ.
+
+       A) (-6)²  [mistake: doubled]
+          Wrote (-6)² for (-3)².
+            base = 2 * a = 2 * (-3) = -6  (should be -a)
+       B) 3²  [correct]
+            base = -a = -(-3) = 3
+
+    """
+  with_exam(instructions + text, () => {
+    expect run_command("print in -n 1") == CommandResult { stdout }
+  })
+}
+
 test "only a plain number straight before a power is put in brackets, and never in an answer" {
   (written, printed) = each(
     (`{a}² {a}^2 {a to 1 place}⁻¹ {a / 2 as fraction}³`, "(-3)² (-3)^2 (-3.0)⁻¹ (-3/2)³"),

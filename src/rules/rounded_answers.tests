@@ -1,4 +1,6 @@
 // If an answer rounds, its choices also have to differ by the numbers that a student sees.
+import server/scenarios { CommandResult, run_command }
+import ../command_helpers { with_exam }
 import ../helpers { accepted, area, refusal, texts, with_one_mistake }
 import ../solution { Unfair }
 
@@ -44,6 +46,25 @@ test "if the answer rounds, `compare` can't look past what it shows" {
   expect complaint(`{round(area / 9)} by {w}`, "area * w").starts_with("8: ")
   expect complaint(`{area / 9 to 1 place} by {w}`, "(area / 9) * h") == "nothing"
   expect complaint(`{area / 9} by {w}`, "area * w") == "nothing"
+}
+
+test "a `compare` that's refused is reported at its own line" with scenarios {
+  text = `
+    question tile
+      draw w from 2 to 9
+      ask A floor is {w} m square. Give a ninth of its area, and its side.
+      step area = w * w
+        mistake doubled = 2 * w
+          reveals Doubled the side.
+      answer {area / 9 to 1 place} by {w}
+      compare area * w
+    `
+  stderr = "in:8: the answer shows a rounded number, so `compare` can't use `area` here: "
+    + "build it from the formulas in the answer's braces, each written the same way, "
+    + "and in brackets if it has an operator\n"
+  with_exam(text, () => {
+    expect run_command("key in") == CommandResult { exit_code: 1, stderr }
+  })
 }
 
 // Ways to print the two roots p and q to one place.
