@@ -1,7 +1,8 @@
 // Reads an exam file: a few settings, and then the questions, each of which is read by itself.
 import unicode
 import ./exam { Entry, Exam, VersionCount, max_versions }
-import ./question_parser { indented_texts, split_line }
+import ./question_parser
+import ./source_lines { Line, keyword_of, split_lines }
 
 pub data BadFile { line: Int, message: Text }
 
@@ -11,7 +12,7 @@ pub fn parse(text: Str) -> Exam fails BadFile {
   var headings = List<Size>()
   for at, line in lines {
     check_printable(line, at + 1)
-    if split_line(line) is some(("question", _)) { headings.push(at) }
+    if keyword_of(line) == "question" { headings.push(at) }
   }
 
   var parsed = parse_settings(lines[..headings.first() else lines.size]), names = Set<Text>()
@@ -60,20 +61,18 @@ fn parse_entry(lines: [Str], line: Int) -> Entry {
 }
 
 fn parse_settings(lines: [Str]) -> Exam {
-  instructions = indented_texts(lines, "instructions")
   var settings = Exam {}, given = Set<Text>()
-  for at, text in lines {
-    line = at + 1
-    (keyword, rest) = split_line(text) else continue
+  for Line { offset, keyword, text } in split_lines(lines, indented: "instructions") {
+    line = offset + 1
     if not given.add(keyword) and keyword != "instructions" {
       fail BadFile { line, message: "`{keyword}` is given twice" }
     }
 
     // A seed and a count aren't printed text, so a comment can follow them.
-    value = rest.cut('#').0.trim()
+    value = text.cut('#').0.trim()
     match keyword {
-      "title" => settings.title = rest
-      "instructions" => settings.instructions.push(instructions.get(at) else "")
+      "title" => settings.title = text
+      "instructions" => settings.instructions.push(text)
       "seed" => settings.seed = value
       "versions" => settings.versions = parse_count(value) else fail BadFile {
         line,

@@ -6,6 +6,7 @@ import ./question {
   downstream,
 }
 import ./reader { Binding, Formula, Kind, Names, Problem, Reader, problem }
+import ./source_lines { Line, split_lines }
 import ./wording { Wording }
 
 pub data BadLine { offset: Offset, message: Text }
@@ -27,36 +28,11 @@ data Draft {
 // What a `mistake` or a `reveals` on the next line would belong to.
 type Place = elsewhere | after_step | explaining(Size) | after_explained(Size)
 
-// Splits a line into its first word and the rest, or returns none if it's blank or a comment.
-pub fn split_line(line: Str) -> (Str, Str)? {
-  text = line.trim()
-  if text.is_empty() or text.starts_with("#") { return none }
-  end = text.find_in(" ") else text.size
-  (text[..end], text[end..].trim_start())
-}
-
-// Returns the text of each line that has this keyword and some text, by the line's position. Each
-// keeps the spaces after its keyword, less as many as all of them share.
-pub fn indented_texts(lines: [Str], keyword: Str) -> Map<Size, Text> {
-  var found = List<(Size, Str)>()
-  for at, line in lines {
-    if split_line(line) is some((first, rest)) and first == keyword and not rest.is_empty() {
-      found.push((at, line.trim()[keyword.size..]))
-    }
-  }
-
-  shared = found.map(((_, text)) => text.skip(0, " ")).min() else 0
-  Map.of(found, ((at, text)) => (at, Text(text[shared..])))
-}
-
 // The first of the lines is the heading, `question NAME`.
 pub fn parse(lines: [Str]) -> Question fails BadLine {
-  asks = indented_texts(lines, "ask")
   var draft = Draft {}, name = ""
-  for offset, line in lines {
-    (keyword, rest) = split_line(line) else continue
+  for Line { offset, keyword, text } in split_lines(lines, indented: "ask") {
     {
-      text = asks.get(offset) else rest
       if offset == 0 { name = parse_heading(text) } else { draft.add(keyword, text, offset) }
     } catch failure {
       message: Text = match failure {
