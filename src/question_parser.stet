@@ -1,40 +1,22 @@
-// Reads the lines of one question.
-import ./formula { Expr }
+// Reads the lines of one question, and refuses the first that's wrong.
+import ./draft { BadLine, Draft }
 import ./pool { Pool }
-import ./question {
-  Answer, Condition, Definition, Mistake, Offset, Passage, Question, Slip, Step, changeable,
-  downstream,
-}
+import ./question { Condition, Definition, Mistake, Offset, Passage, Question, Slip, Step }
 import ./reader { Binding, Formula, Kind, Names, Problem, Reader, problem }
 import ./source_lines { Line, split_lines }
 import ./wording { Wording }
 
-pub data BadLine { offset: Offset, message: Text }
-
 // A question that has been read as far as some line.
-data Draft {
-  names: Names = Map(),
-  pools: List<Pool> = [],
-  definitions: List<Definition> = [],
-  mistakes: List<Mistake> = [],
-  conditions: List<Condition> = [],
-  prompt: List<Passage> = [],
-  answer: Passage? = none,
-  compared: (Offset, List<Formula>)? = none,
-  choices_decide: Bool = false,
-  place: Place = :elsewhere,
-}
+data Parser { draft: Draft = Draft {}, names: Names = Map(), place: Place = :elsewhere }
 
 // What a `mistake` or a `reveals` on the next line would belong to.
 type Place = elsewhere | after_step | explaining(Size) | after_explained(Size)
 
 // The first of the lines is the heading, `question NAME`.
 pub fn parse(lines: [Str]) -> Question fails BadLine {
-  var draft = Draft {}, name = ""
+  var parser = Parser {}
   for Line { offset, keyword, text } in split_lines(lines, indented: "ask") {
-    {
-      if offset == 0 { name = parse_heading(text) } else { draft.add(keyword, text, offset) }
-    } catch failure {
+    parser.add(keyword, text, offset) catch failure {
       message: Text = match failure {
         Problem(wrong) => wrong.message
         TooDeep(_) => "the formula is nested too deeply"
@@ -44,7 +26,7 @@ pub fn parse(lines: [Str]) -> Question fails BadLine {
     }
   }
 
-  draft.finish(name)
+  parser.draft.finish()
 }
 
 fn parse_heading(text: Str) -> Text {
@@ -58,16 +40,21 @@ fn parse_heading(text: Str) -> Text {
   name
 }
 
-fn Draft.add(edit self, keyword: Str, rest: Str, offset: Offset) {
+fn Parser.add(edit self, keyword: Str, text: Str, offset: Offset) {
+  if offset == 0 {
+    @draft.name = parse_heading(text)
+    return
+  }
+
   place = replace(edit @place, :elsewhere)
   match keyword {
-    "draw" => @add_draw(rest, offset)
+    "draw" => @add_draw(text, offset)
     "let" => {
-      (name, given) = parse_assignment(rest, @names)
+      (name, given) = parse_assignment(text, @names)
       @define(given.kind, Definition { name, offset, source: :given(given) })
     }
     "step" => {
-      (name, correct) = parse_assignment(rest, @names)
+      (name, correct) = parse_assignment(text, @names)
       @define(correct.kind, Definition { name, offset, source: :step(Step { correct }) })
       @place = :after_step
     }
@@ -76,15 +63,15 @@ fn Draft.add(edit self, keyword: Str, rest: Str, offset: Offset) {
         fail problem("a `mistake` goes right below the `step` that it changes")
       }
 
-      @add_slip(rest, offset)
+      @add_slip(text, offset)
     }
-    "reveals" => @add_explanation(place, @passage(rest, offset))
-    "require" => @add_condition(rest, offset)
-    "ask" => @prompt.push(@passage(rest, offset))
-    "answer" => @set_answer(Passage { offset, wording: Wording.parse(rest, @names) })
-    "compare" => @set_compared(rest, offset)
+    "reveals" => @add_explanation(place, @passage(text, offset))
+    "require" => @add_condition(text, offset)
+    "ask" => @draft.prompt.push(@passage(text, offset))
+    "answer" => @set_answer(Passage { offset, wording: Wording.parse(text, @names) })
+    "compare" => @set_compared(text, offset)
     "choices" => {
-      @set_choices_decide(rest)
+      @set_choices_decide(text)
       @place = place  // It can stand anywhere, even between a step and its mistake.
     }
     else => fail problem(
@@ -94,13 +81,13 @@ fn Draft.add(edit self, keyword: Str, rest: Str, offset: Offset) {
 }
 
 // Reads an `ask` or a `reveals`.
-fn Draft.passage(self, text: Str, offset: Offset) -> Passage {
+fn Parser.passage(self, text: Str, offset: Offset) -> Passage {
   Passage { offset, wording: Wording { ..Wording.parse(text, @names), brackets_bases: true } }
 }
 
-fn Draft.define(edit self, kind: Kind, take definition: Definition) {
-  @names[definition.name] = Binding { position: @definitions.size, kind }
-  @definitions.push(definition)
+fn Parser.define(edit self, kind: Kind, take definition: Definition) {
+  @names[definition.name] = Binding { position: @draft.definitions.size, kind }
+  @draft.definitions.push(definition)
 }
 
 fn parse_assignment(text: Str, names: Names) -> (Text, Formula) {
@@ -112,21 +99,21 @@ fn parse_assignment(text: Str, names: Names) -> (Text, Formula) {
   (name, value)
 }
 
-fn Draft.add_draw(edit self, text: Str, offset: Offset) {
+fn Parser.add_draw(edit self, text: Str, offset: Offset) {
   var input = Reader(text, @names)
   name = input.new_name()
   input.expect_token("from")
   (values, kind) = Pool.parse(edit input)
   input.expect_end()
 
-  @define(kind, Definition { name, offset, source: :drawn(@pools.size) })
-  @pools.push(values)
+  @define(kind, Definition { name, offset, source: :drawn(@draft.pools.size) })
+  @draft.pools.push(values)
 }
 
-fn Draft.add_slip(edit self, text: Str, offset: Offset) {
-  position = @definitions.size - 1
-  step_name = @definitions[position].name
-  :step(step) = edit @definitions[position].source else panic("a step comes before a mistake")
+fn Parser.add_slip(edit self, text: Str, offset: Offset) {
+  position = @draft.definitions.size - 1
+  step_name = @draft.definitions[position].name
+  :step(step) = edit @draft.definitions[position].source else panic("a step comes before a mistake")
 
   var input = Reader(text, @names)
   name = input.label("a name for the mistake, such as `kept-sign`")
@@ -137,35 +124,35 @@ fn Draft.add_slip(edit self, text: Str, offset: Offset) {
     fail problem("a mistake takes the place of its step, so it can't use `{step_name}`")
   }
 
-  mistake = @mistakes.find_where(known => known.name == name) else @mistakes.size
-  if mistake == @mistakes.size { @mistakes.push(Mistake { name, offset }) }
+  mistake = @draft.mistakes.find_where(known => known.name == name) else @draft.mistakes.size
+  if mistake == @draft.mistakes.size { @draft.mistakes.push(Mistake { name, offset }) }
   if step.slips.any(slip => slip.mistake == mistake) {
     fail problem("this step already has the mistake `{name}`")
   }
 
   step.slips.push(Slip { mistake, offset, formula: mistaken })
-  @place = if @mistakes[mistake].reveals.is_empty() {
+  @place = if @draft.mistakes[mistake].reveals.is_empty() {
     :explaining(mistake)
   } else {
     :after_explained(mistake)
   }
 }
 
-fn Draft.add_explanation(edit self, place: Place, take explanation: Passage) {
+fn Parser.add_explanation(edit self, place: Place, take explanation: Passage) {
   match place {
     :elsewhere | :after_step =>
       fail problem("a `reveals` goes right below the `mistake` that it explains")
     // Otherwise two mistakes that were given one name by accident would be merged in silence.
     :after_explained(mistake) => fail problem(
-      "`{@mistakes[mistake].name}` is explained above: if this is another mistake, give it another name"
+      "`{@draft.mistakes[mistake].name}` is explained above: if this is another mistake, give it another name"
     )
-    :explaining(mistake) => @mistakes[mistake].reveals.push(explanation)
+    :explaining(mistake) => @draft.mistakes[mistake].reveals.push(explanation)
   }
 
   @place = place
 }
 
-fn Draft.add_condition(edit self, text: Str, offset: Offset) {
+fn Parser.add_condition(edit self, text: Str, offset: Offset) {
   var input = Reader(text, @names)
   condition = input.formula_of(:truth)
   is_for_every_choice = input.eat("in")
@@ -175,140 +162,31 @@ fn Draft.add_condition(edit self, text: Str, offset: Offset) {
   }
 
   input.expect_end()
-  @conditions.push(Condition { offset, formula: condition, is_for_every_choice })
+  @draft.conditions.push(Condition { offset, formula: condition, is_for_every_choice })
 }
 
-fn Draft.set_answer(edit self, take answer: Passage) {
-  if @answer is not none { fail problem("the question already has an `answer`") }
+fn Parser.set_answer(edit self, take answer: Passage) {
+  if @draft.answer is not none { fail problem("the question already has an `answer`") }
   if answer.wording.blanks().is_empty() {
     fail problem(`the answer needs a value in braces, as in "answer x = {x}"`)
   }
 
-  @answer = answer
+  @draft.answer = answer
 }
 
-fn Draft.set_compared(edit self, text: Str, offset: Offset) {
-  if @compared is not none { fail problem("the question already has a `compare`") }
+fn Parser.set_compared(edit self, text: Str, offset: Offset) {
+  if @draft.compared is not none { fail problem("the question already has a `compare`") }
 
   var input = Reader(text, @names)
   var formulas: List<Formula> = [input.formula()]
   while input.eat(",") { formulas.push(input.formula()) }
   input.expect_end()
-  @compared = (offset, formulas)
+  @draft.compared = (offset, formulas)
 }
 
-fn Draft.set_choices_decide(edit self, text: Str) {
+fn Parser.set_choices_decide(edit self, text: Str) {
   var input = Reader(text, @names)
   input.expect_token("decide")
   input.expect_end()
-  @choices_decide = true
-}
-
-fn is_blank(line: Passage) -> Bool { line.wording.pieces.all(piece => piece == :text("")) }
-
-fn Draft.finish(take self, take name: Text) -> Question fails BadLine {
-  if @prompt.all(is_blank) { fail lacks(name, "an `ask` line") }
-  passage = @answer else fail lacks(name, "an `answer` line")
-  if @mistakes.is_empty() {
-    fail lacks(name, "a `mistake`, or it would have no wrong choice")
-  }
-
-  if @mistakes.first_where(mistake => mistake.reveals.all(is_blank)) is some(mistake) {
-    fail BadLine {
-      offset: mistake.offset,
-      message: "`{mistake.name}` needs a `reveals` line, to explain it in the key",
-    }
-  }
-
-  @check_prompt()
-
-  // Only the author knows whether 2 and 4 make 2/4, which equals 1/2, or a point, or a pair of
-  // roots.
-  shown = passage.wording.blanks().map(blank => blank.formula)
-  if @compared is none and shown.size > 1 {
-    fail BadLine { offset: passage.offset, message: several_values }
-  }
-
-  (compared_offset, compared) = @compared else (passage.offset, shown)
-  compared_rounded = @as_printed(compared, compared_offset, passage.wording)
-  answer = Answer { passage, compared, compared_offset, compared_rounded }
-
-  Question {
-    name,
-    pools: @pools,
-    definitions: @definitions,
-    mistakes: @mistakes,
-    conditions: @conditions,
-    prompt: @prompt,
-    answer,
-    choices_decide: @choices_decide,
-  }
-}
-
-// Returns what the answer is worth by the numbers that it prints, or none if it rounds none. If
-// `compare` could see past those numbers, it might tell apart two choices that a student can't.
-fn Draft.as_printed(self, compared: [Formula], offset: Offset, answer: Wording) -> List<Expr>?
-    fails BadLine {
-  rounded = downstream(@definitions, definition => {
-    definition.formulas().any(used => used.expr.calls_for_rounding())
-  })
-
-  is_rounding = answer.blanks().any(blank => {
-    blank.notation is :places(_)
-      or blank.formula.expr.calls_for_rounding()
-      or blank.formula.uses_any(rounded)
-  })
-
-  if not is_rounding { return none }
-
-  // A value that's the same in every choice can't tell two of them apart.
-  parts = answer.parts()
-  differing = changeable(@definitions)
-  for position in compared.flat_map(used => used.expr.names_outside(parts)) {
-    if differing.has(position) {
-      fail BadLine {
-        offset,
-        message: "the answer shows a rounded number, so `compare` can't use "
-          + "`{@definitions[position].name}` here: build it from the formulas in the answer's "
-          + "braces, each written the same way, and in brackets if it has an operator",
-      }
-    }
-  }
-
-  compared.map(used => used.expr.rounding(parts))
-}
-
-// A student reads what the question shows off the paper, so her mistake mustn't change it.
-fn Draft.check_prompt(self) fails BadLine {
-  differing = changeable(@definitions)
-  for line in @prompt {
-    for blank in line.wording.blanks() {
-      if @working_behind(blank.formula).uses_any(differing) {
-        fail BadLine {
-          offset: line.offset,
-          message: "the question shows `{blank.formula.source}`, but a mistake under a step that "
-            + "it comes from would change it: work it out from the drawn values",
-        }
-      }
-    }
-  }
-}
-
-// A step that's shown by itself is a hint, which a mistake under that step may ignore. So all that
-// counts is what its correct value is worked out from.
-fn Draft.working_behind(self, shown: Formula) -> Formula {
-  if shown.expr is :name(position) and @definitions[position].source is :step(step) {
-    step.correct
-  } else {
-    shown
-  }
-}
-
-const several_values: Text =
-  "the answer has several values, so add a line that says when two choices are equal: "
-    + "`compare x, y` for a point, `compare top / bottom` for a fraction, "
-    + "or `compare min(p, q), max(p, q)` for two roots"
-
-fn lacks(name: Str, what: Str) -> BadLine {
-  BadLine { offset: 0, message: "`{name}` needs {what}" }
+  @draft.choices_decide = true
 }

@@ -72,6 +72,9 @@ test "`choices decide` doesn't let a mistake or its explanation stray" {
 }
 
 test "an answer with several values has to say how choices are compared" {
-  expect complaint(`{area}`, `{area}/{w}`) == "7: {several_values}"
+  expect complaint(`{area}`, `{area}/{w}`)
+    == "7: the answer has several values, so add a line that says when two choices are equal: "
+      + "`compare x, y` for a point, `compare top / bottom` for a fraction, "
+      + "or `compare min(p, q), max(p, q)` for two roots"
   expect complaint(`{area}`, `{area}/{w}` + "\ncompare area / w") == "nothing"
 }

@@ -1,8 +1,9 @@
 // No mistake changes a number that the question shows, unless it's written under that very step.
 import server/scenarios { CommandResult, run_command }
 import ../command_helpers { every_command, run_on, with_exam }
+import ../draft { BadLine }
 import ../helpers { accepted, area, refusal }
-import ../question_parser { BadLine }
+import ../question_parser
 
 const change = `
   question change
