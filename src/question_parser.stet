@@ -80,9 +80,9 @@ fn Parser.add(edit self, keyword: Str, text: Str, offset: Offset) {
   }
 }
 
-// Reads an `ask` or a `reveals`.
+// Reads an `ask` or a `reveals`. There, unlike in an `answer`, -3 squared is printed as (-3)².
 fn Parser.passage(self, text: Str, offset: Offset) -> Passage {
-  Passage { offset, wording: Wording { ..Wording.parse(text, @names), brackets_bases: true } }
+  Passage { offset, wording: Wording.parse(text, @names, before_power: :bracketed) }
 }
 
 fn Parser.define(edit self, kind: Kind, take definition: Definition) {

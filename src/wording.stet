@@ -3,20 +3,24 @@ import ./formula { Part, Value, max_digits }
 import ./number { Number }
 import ./reader { Formula, Names, Reader, problem }
 
-pub data Wording {
-  pieces: List<Piece>,
-  brackets_bases: Bool = false,  // A number before a power is printed as `in brackets` prints it.
-}
+pub data Wording { pieces: List<Piece> }
 
 pub type Piece = text(Text) | blank(Blank)
-pub data Blank { formula: Formula, notation: Notation = :exact, sign: Sign = :plain }
+
+pub data Blank {
+  formula: Formula,
+  notation: Notation = :exact,
+  sign: Sign = :plain,
+  sign_before_power: Sign = :plain,  // It takes the place of `sign` if a power is printed next.
+}
 
 pub type Notation = exact | fraction | places(Size)
 pub type Sign = plain | spelled_out | bracketed
 
 const braces = ascii_set("\{}")
 
-pub fn Wording.parse(text: Str, names: Names) -> Wording {
+// `before_power` is how a number is signed before a power, if its braces don't say.
+pub fn Wording.parse(text: Str, names: Names, before_power: Sign = :plain) -> Wording {
   var pieces = List<Piece>(), at = 0
   while text[at..].find_in(braces) is some(length) {
     pieces.push(:text(text[at..at + length]))
@@ -28,7 +32,7 @@ pub fn Wording.parse(text: Str, names: Names) -> Wording {
       fail problem("this `}` has no `\{`: write `}}` to print a brace")
     } else {
       var input = Reader(rest[1..], names)
-      pieces.push(:blank(parse_blank(edit input)))
+      pieces.push(:blank(parse_blank(edit input, before_power)))
       at = text.size - input.rest().size
     }
   }
@@ -37,7 +41,7 @@ pub fn Wording.parse(text: Str, names: Names) -> Wording {
   Wording { pieces }
 }
 
-fn parse_blank(edit input: Reader) -> Blank {
+fn parse_blank(edit input: Reader, before_power: Sign) -> Blank {
   shown = input.formula()
   if shown.kind == :truth { fail problem("a condition can't be printed") }
   if shown.kind == :text {
@@ -46,9 +50,14 @@ fn parse_blank(edit input: Reader) -> Blank {
   }
 
   notation = parse_notation(edit input)
-  sign = parse_sign(edit input)
+  written = parse_sign(edit input)
   input.expect_token("}")
-  Blank { formula: shown, notation, sign }
+  Blank {
+    formula: shown,
+    notation,
+    sign: written else :plain,
+    sign_before_power: written else before_power,
+  }
 }
 
 fn parse_notation(edit input: Reader) -> Notation {
@@ -70,13 +79,13 @@ fn parse_notation(edit input: Reader) -> Notation {
   fail problem("expected a whole number of places, from 0 to {max_digits}")
 }
 
-fn parse_sign(edit input: Reader) -> Sign {
+fn parse_sign(edit input: Reader) -> Sign? {
   if input.eat("with") {
     input.expect_token("sign")
     return :spelled_out
   }
 
-  if not input.eat("in") { return :plain }
+  if not input.eat("in") { return none }
   input.expect_token("brackets")
   :bracketed
 }
@@ -102,9 +111,7 @@ pub fn Wording.fill(self, values: [Value]) -> Text {
       :text(text) => filled.add(text)
       :blank(blank) => {
         value = blank.formula.expr.evaluate(values)
-        is_base =
-          @brackets_bases and value is :number(_) and begins_with_power(@pieces[at + 1..], values)
-        filled.add(blank.show(value, is_base))
+        filled.add(blank.show(value, blank.sign_before(@pieces[at + 1..], values)))
       }
     }
   }
@@ -112,12 +119,21 @@ pub fn Wording.fill(self, values: [Value]) -> Text {
   filled
 }
 
+fn Blank.sign_before(self, following: [Piece], values: [Value]) -> Sign {
+  // Looking ahead can mean working out a formula, so it's done only if a power would matter.
+  if @sign_before_power != @sign and begins_with_power(following, values) {
+    @sign_before_power
+  } else {
+    @sign
+  }
+}
+
 // This goes by what's printed, since a power can be drawn from text in quotes.
 fn begins_with_power(pieces: [Piece], values: [Value]) -> Bool {
   for piece in pieces {
     next = match piece {
       :text(text) => text.decode_char(0)
-      :blank(blank) => blank.show(blank.formula.expr.evaluate(values)).decode_char(0)
+      :blank(blank) => blank.show(blank.formula.expr.evaluate(values), blank.sign).decode_char(0)
     }
 
     if next is some((char, _)) {
@@ -149,7 +165,7 @@ pub fn Wording.rounds(self, values: [Value]) -> Bool {
   false
 }
 
-fn Blank.show(self, value: Value, is_base: Bool = false) -> Text {
+fn Blank.show(self, value: Value, sign: Sign) -> Text {
   :number(number) = value else return value.exact_text()
   text = match @notation {
     :exact => number.exact_text()
@@ -158,8 +174,8 @@ fn Blank.show(self, value: Value, is_base: Bool = false) -> Text {
   }
 
   // The sign is taken from the text, since a negative number may have been rounded to zero.
-  match @sign {
-    :plain => if is_base { bracketed(text) } else { text }
+  match sign {
+    :plain => text
     :spelled_out => if text.strip_prefix("-") is some(digits) { "- {digits}" } else { "+ {text}" }
     :bracketed => bracketed(text)
   }
