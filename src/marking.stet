@@ -1,6 +1,7 @@
 // Marks each student's row against her own paper, or says which rows are bad.
 import unicode
 import ./paper { Paper, letter, letters }
+import ./problems { Problem, problem }
 import ./sheet { BadRow, Row, Sheet }
 import ./solution { Run }
 import ./variant { Variant }
@@ -18,7 +19,6 @@ pub fn Student.run(self, q: Size) -> Run? { @picks[q]?.run }
 pub fn Student.score(self) -> Size { @picks.count(pick => pick?.run == :correct) }
 
 pub data Refused { rows: List<BadRow> }
-data Fault { message: Text }
 
 // Whether each of the row's letters is taken for the choice that has it on her version's paper.
 spec fn is_marked(student: Student, row: Row, papers: [Paper]) -> Bool {
@@ -95,12 +95,10 @@ pub fn mark(given: Sheet, papers: [Paper]) -> List<Student> fails Refused {
   students
 }
 
-fn fault(take message: Text) -> Fault { Fault { message } }
-
 fn check_size(row: Row, question_count: Size) {
   expected = first_answer + question_count
   if row.cells.size != expected {
-    fail fault(
+    fail problem(
       "expected {expected} cells, for a name, a version, a code and "
         + "{question_count.with_noun("answer", "answers")}, but found {row.cells.size}"
     )
@@ -112,11 +110,11 @@ fn checked_version(row: Row, codes: [Text]) -> Size {
   version = row.cells[1].parse_digits(10) else fail unknown_version(codes.size)
   if not (1 <= version <= codes.size) { fail unknown_version(codes.size) }
   if row.cells[2].is_empty() {
-    fail fault("the code is empty: each row needs the one at the top of its own paper")
+    fail problem("the code is empty: each row needs the one at the top of its own paper")
   }
 
   if row.cells[2].upper_ascii() != codes[version - 1] {
-    fail fault(
+    fail problem(
       "the code isn't version {version}'s: "
         + "you may have edited the exam since you printed it, or used another `--seed` or `--choices`"
     )
@@ -125,22 +123,22 @@ fn checked_version(row: Row, codes: [Text]) -> Size {
   version
 }
 
-fn unknown_version(count: Size) -> Fault {
-  fault("expected a version from 1 to {count}: if you printed more, give the same `--versions`")
+fn unknown_version(count: Size) -> Problem {
+  problem("expected a version from 1 to {count}: if you printed more, give the same `--versions`")
 }
 
 // `first_line` is where the first row with this name begins.
 fn check_name(row: Row, first_line: Int) {
   name = row.cells[0]
-  if name.is_empty() { fail fault("the name is empty") }
-  if name.contains("\n") { fail fault("the name has a line break") }
+  if name.is_empty() { fail problem("the name is empty") }
+  if name.contains("\n") { fail problem("the name has a line break") }
   for char in name.chars {
     if char.is_unsafe_to_print() {
-      fail fault("the name has the control character U+{Int(char).hex(4).upper_ascii()}")
+      fail problem("the name has the control character U+{Int(char).hex(4).upper_ascii()}")
     }
   }
 
-  if first_line != row.line { fail fault("the name is already on line {first_line}") }
+  if first_line != row.line { fail problem("the name is already on line {first_line}") }
 }
 
 fn picks(row: Row, own: Paper) -> List<Pick?> {
@@ -165,5 +163,5 @@ fn pick(cell: Str, made: Variant, number: Int) -> Pick? {
   }
 
   last = letter(made.choices.size - 1)
-  fail fault("the answer to question {number} isn't one of its letters, A to {last}")
+  fail problem("the answer to question {number} isn't one of its letters, A to {last}")
 }

@@ -4,7 +4,8 @@ part proofs/pool
 import big { Nat }
 import ./formula { Value, same_value }
 import ./number { Number }
-import ./reader { Formula, Kind, Reader, problem }
+import ./problems { problem }
+import ./reader { Formula, Kind, Reader }
 
 pub type Pool = range(Range) | listed(List<Value>)
 

@@ -1,4 +1,5 @@
-import ./reader { Binding, Names, Problem }
+import ./problems { Problem }
+import ./reader { Binding, Names }
 
 const names: Names = Map.of_pairs([("a", Binding { position: 0, kind: :number })])
 

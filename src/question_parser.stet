@@ -1,8 +1,9 @@
 // Reads the lines of one question, and refuses the first that's wrong.
 import ./draft { BadLine, Draft }
 import ./pool { Pool }
+import ./problems { Problem, problem }
 import ./question { Condition, Definition, Mistake, Offset, Passage, Question, Slip, Step }
-import ./reader { Binding, Formula, Kind, Names, Problem, Reader, problem }
+import ./reader { Binding, Formula, Kind, Names, Reader }
 import ./source_lines { Line, split_lines }
 import ./wording { Wording }
 

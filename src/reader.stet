@@ -3,11 +3,7 @@ import scan
 import unicode
 import ./formula { Expr, Function, Operator, Relation, Value }
 import ./number { Number }
-
-// What's wrong with a line, in words for its author.
-pub data Problem { message: Text }
-
-pub fn problem(take message: Text) -> Problem { Problem { message } }
+import ./problems { Problem, problem }
 
 pub table Kind | description: Str {
   number       | "a number"

@@ -1,7 +1,8 @@
 // Text with formulas in braces, as in "Solve {a}x {b with sign} = {c}."
 import ./formula { Part, Value, max_digits }
 import ./number { Number }
-import ./reader { Formula, Names, Reader, problem }
+import ./problems { problem }
+import ./reader { Formula, Names, Reader }
 
 pub data Wording { pieces: List<Piece> }
 
