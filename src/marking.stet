@@ -6,7 +6,7 @@ import ./sheet { BadRow, Row, Sheet }
 import ./solution { Run }
 import ./variant { Variant }
 
-// A row begins with a name, a version and a code.
+// A row has a name, a version and a code, and then an answer to each question.
 const first_answer = 3
 
 // The choice that a student gave the letter of: its place on her paper, and whose answer it is.
@@ -20,15 +20,18 @@ pub fn Student.score(self) -> Size { @picks.count(pick => pick?.run == :correct)
 
 pub data Refused { rows: List<BadRow> }
 
-// Whether each of the row's letters is taken for the choice that has it on her version's paper.
+// Whether the row has the student's name and version, and the code that's printed on that version's
+// paper, and each of its letters is taken for the choice that has it on that paper.
 spec fn is_marked(student: Student, row: Row, papers: [Paper]) -> Bool {
   opaque
 
-  0 < student.version <= papers.size
+  row.cells is [name, version, code, ..]
+    and name == student.name
+    and version.parse_digits(10) == student.version
+    and 0 < student.version <= papers.size
+    and code.upper_ascii() == papers[student.version - 1].code()
     and student.picks.size == papers[student.version - 1].questions.size
     and row.cells.size == 3 + student.picks.size
-    and student.name == row.cells[0]
-    and row.cells[1].parse_digits(10) == student.version
     and every q, made in papers[student.version - 1].questions {
       is_pick(student.picks[q], row.cells[3 + q], made)
     }
@@ -45,20 +48,11 @@ spec fn is_pick(pick: Pick?, cell: Str, made: Variant) -> Bool {
   }
 }
 
-// Whether the row has this version, and the code that's printed on that version's paper and key.
-spec fn vouches_for(row: Row, version: Int, papers: [Paper]) -> Bool {
-  row.cells.size > 2
-    and row.cells[1].parse_digits(10) == version
-    and 0 < version <= papers.size
-    and row.cells[2].upper_ascii() == papers[version - 1].code()
-}
-
-// Whether there's a student for each row, in order, and her own row has her paper's code.
+// Whether there's a student for each row, in order, who is marked by that row alone.
 pub spec fn are_marked(students: [Student], given: Sheet, papers: [Paper]) -> Bool {
-  given.broken.is_empty() and students.size == given.rows.size and every at, student in students {
-    is_marked(student, given.rows[at], papers)
-      and vouches_for(given.rows[at], student.version, papers)
-  }
+  given.broken.is_empty()
+    and students.size == given.rows.size
+    and every at, student in students { is_marked(student, given.rows[at], papers) }
 }
 
 // The papers are the exam's versions, in order.
@@ -74,25 +68,36 @@ pub fn mark(given: Sheet, papers: [Paper]) -> List<Student> fails Refused {
   var students = List<Student>(), bad = copy given.broken, first_lines = Map<Text, Int>()
   for at, row in given.rows {
     invariant if bad.is_empty() {
-      given.broken.is_empty() and students.size == at and every i, student in students {
-        is_marked(student, given.rows[i], papers)
-          and vouches_for(given.rows[i], student.version, papers)
-      }
+      given.broken.is_empty()
+        and students.size == at
+        and every i, student in students { is_marked(student, given.rows[i], papers) }
     }
 
-    first_line = first_lines.get_or_insert(unicode.nfc(row.cells[0]), row.line)
-    {
-      check_size(row, papers[0].questions.size)
-      version = checked_version(row, codes)
-      check_name(row, first_line)
-      students.push(Student { name: row.cells[0], version, picks: picks(row, papers[version - 1]) })
-    } catch wrong {
+    // A bad row uses up its name too.
+    [name, ..] = row.cells else panic("a sheet has no empty rows")
+    first_line = first_lines.get_or_insert(unicode.nfc(name), row.line)
+    students.push(mark_row(row, first_line, papers, codes)) catch wrong {
       bad.push(BadRow { line: row.line, message: wrong.message })
     }
   }
 
   if not bad.is_empty() { fail Refused { rows: bad.sorted_by(row => row.line) } }
   students
+}
+
+// `first_line` is where the first row with this name begins, and `codes` has each paper's code.
+fn mark_row(row: Row, first_line: Int, papers: [Paper], codes: [Text]) -> Student {
+  proved require codes.size == papers.size and every at, one in papers { codes[at] == one.code() }
+  proved require every one in papers { one.questions.size == papers[0].questions.size }
+  claim if succeeds { is_marked(result, row, papers) }
+
+  check_size(row, papers[0].questions.size)
+  [name, written_version, code, ..] = row.cells else panic("its size has been checked")
+  version = parse_version(written_version, papers.size)
+  check_code(code, codes[version - 1], version)
+  check_name(name)
+  if first_line != row.line { fail problem("the name is already on line {first_line}") }
+  Student { name, version, picks: picks(row.cells[first_answer..], papers[version - 1]) }
 }
 
 fn check_size(row: Row, question_count: Size) {
@@ -105,31 +110,28 @@ fn check_size(row: Row, question_count: Size) {
   }
 }
 
+fn parse_version(written: Str, count: Size) -> Size {
+  if written.parse_digits(10) is some(version) and 1 <= version <= count { return version }
+  fail problem(
+    "expected a version from 1 to {count}: if you printed more, give the same `--versions`"
+  )
+}
+
 // The message leaves out the right code, since copying it in would mark her by another paper's key.
-fn checked_version(row: Row, codes: [Text]) -> Size {
-  version = row.cells[1].parse_digits(10) else fail unknown_version(codes.size)
-  if not (1 <= version <= codes.size) { fail unknown_version(codes.size) }
-  if row.cells[2].is_empty() {
+fn check_code(written: Str, printed: Str, version: Size) {
+  if written.is_empty() {
     fail problem("the code is empty: each row needs the one at the top of its own paper")
   }
 
-  if row.cells[2].upper_ascii() != codes[version - 1] {
+  if written.upper_ascii() != printed {
     fail problem(
       "the code isn't version {version}'s: "
         + "you may have edited the exam since you printed it, or used another `--seed` or `--choices`"
     )
   }
-
-  version
 }
 
-fn unknown_version(count: Size) -> Problem {
-  problem("expected a version from 1 to {count}: if you printed more, give the same `--versions`")
-}
-
-// `first_line` is where the first row with this name begins.
-fn check_name(row: Row, first_line: Int) {
-  name = row.cells[0]
+fn check_name(name: Str) {
   if name.is_empty() { fail problem("the name is empty") }
   if name.contains("\n") { fail problem("the name has a line break") }
   for char in name.chars {
@@ -137,18 +139,16 @@ fn check_name(row: Row, first_line: Int) {
       fail problem("the name has the control character U+{Int(char).hex(4).upper_ascii()}")
     }
   }
-
-  if first_line != row.line { fail problem("the name is already on line {first_line}") }
 }
 
-fn picks(row: Row, own: Paper) -> List<Pick?> {
+fn picks(answers: [Text], own: Paper) -> List<Pick?> {
   claim if succeeds {
     result.size == own.questions.size
-      and every q, made in own.questions { is_pick(result[q], row.cells[3 + q], made) }
+      and every q, made in own.questions { is_pick(result[q], answers[q], made) }
   }
 
   var found = List<Pick?>()
-  for q, made in own.questions { found.push(pick(row.cells[first_answer + q], made, q + 1)) }
+  for q, made in own.questions { found.push(pick(answers[q], made, q + 1)) }
   found
 }
 
