@@ -1,5 +1,6 @@
 // Tells a question's author why its draws were turned down, and what she may want to change.
 import unicode
+import ./ambiguity { Clash }
 import ./deck { combinations }
 import ./exam { Entry }
 import ./search { Tally, Versions }
@@ -16,9 +17,9 @@ pub fn no_fair_draw(entry: Entry, tally: Tally) -> Text {
   "{headline}\n{reasons(entry, tally)}".trim_end()
 }
 
-pub fn ambiguous(entry: Entry, first: Str, second: Str) -> Text {
-  "`{entry.question.name}` can have the answer `{first}` or `{second}` with the same wording. "
-    + "Does its `ask` leave out a number? "
+pub fn ambiguous(entry: Entry, clash: Clash) -> Text {
+  "`{entry.question.name}` can have the answer `{clash.earlier}` or `{clash.later}` "
+    + "with the same wording. Does its `ask` leave out a number? "
     + "If the student is meant to need the choices, add the line `choices decide`."
 }
 
@@ -34,18 +35,16 @@ pub fn summary(entry: Entry, tally: Tally) -> Text {
   "{entry.question.name}: {choices} choices; fair draws: {fair} among {extent}\n{reasons(entry, tally)}"
 }
 
-pub fn warnings(entry: Entry, drawn: Versions) -> List<Text> {
+// Warns if some versions share their numbers.
+pub fn warning(entry: Entry, drawn: Versions) -> Text? {
   asked = entry.question
-  var found = List<Text>()
 
   // A question that draws nothing is meant to be the same on every paper.
-  if drawn.different < drawn.variants.size and not asked.pools.is_empty() {
-    count = drawn.different.with_noun("different fair draw", "different fair draws")
-    extent: Text = if drawn.tally.has_tried_all { "" } else { " among {tried(entry, drawn.tally)}" }
-    found.push("`{asked.name}` has only {count}{extent}, so some versions share its numbers")
-  }
+  if drawn.different >= drawn.variants.size or asked.pools.is_empty() { return none }
 
-  found
+  count = drawn.different.with_noun("different fair draw", "different fair draws")
+  extent: Text = if drawn.tally.has_tried_all { "" } else { " among {tried(entry, drawn.tally)}" }
+  "`{asked.name}` has only {count}{extent}, so some versions share its numbers"
 }
 
 fn tried(entry: Entry, tally: Tally) -> Text {

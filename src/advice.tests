@@ -9,8 +9,8 @@ fn advice(text: Str, patience: Int = 10_000) -> Text {
     return no_fair_draw(asked, failure.tally)
   }
 
-  if drawn.tally.ambiguity is some((first, second)) { return ambiguous(asked, first, second) }
-  warnings(asked, drawn).join("\n")
+  if drawn.tally.clash is some(clash) { return ambiguous(asked, clash) }
+  warning(asked, drawn) else ""
 }
 
 const hopeless = `

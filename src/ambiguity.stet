@@ -20,17 +20,21 @@ pub spec fn is_settled(versions: [Variant]) -> Bool {
   }
 }
 
-data Answer { text: Text, worth: List<Value>, printed_worth: List<Value> }
+// The correct answers of two draws that contradict each other, as they're printed.
+pub data Clash { earlier: Text, later: Text }
 
-fn answer_of(choice: Choice) -> Answer {
-  Answer { text: choice.text, worth: choice.worth, printed_worth: choice.printed_worth() }
+// As much of a draw's correct choice as it takes to compare it with another draw's.
+data CorrectChoice { text: Text, worth: List<Value>, printed_worth: List<Value> }
+
+fn as_correct(choice: Choice) -> CorrectChoice {
+  CorrectChoice { text: choice.text, worth: choice.worth, printed_worth: choice.printed_worth() }
 }
 
-// Two answers are the same if they're alike in any of these ways. So two that are each the same as
+// Two of them are the same if they're alike in any of these ways. So two that are each the same as
 // a third can still differ.
 type Way = worth | printed_worth | reading
 
-fn are_alike(way: Way, a: Answer, b: Answer) -> Bool {
+fn are_alike(way: Way, a: CorrectChoice, b: CorrectChoice) -> Bool {
   match way {
     :worth => a.worth == b.worth
     :printed_worth => a.printed_worth == b.printed_worth
@@ -38,12 +42,17 @@ fn are_alike(way: Way, a: Answer, b: Answer) -> Bool {
   }
 }
 
-fn differ(a: Answer, b: Answer) -> Bool {
+fn differ(a: CorrectChoice, b: CorrectChoice) -> Bool {
   not (are_alike(:worth, a, b) or are_alike(:printed_worth, a, b) or are_alike(:reading, a, b))
 }
 
-// The answers that go with one wording, and the ways in which all of them are like the first.
-type Answers { first: Answer, all: Set<Answer> = Set(), shared_ways: List<Way> = Way.all }
+// The correct choices of the draws that share a wording, and the ways in which all of them are like
+// the first.
+type WordingGroup {
+  first: CorrectChoice,
+  all: Set<CorrectChoice> = Set(),
+  shared_ways: List<Way> = Way.all,
+}
   claim every a in @all {
     every b in @all { not differ(a, b) }
   }
@@ -51,58 +60,60 @@ type Answers { first: Answer, all: Set<Answer> = Set(), shared_ways: List<Way> =
     every a in @all { are_alike(way, @first, a) }
   }
 
-// The correct answers of the draws so far, by their wording.
-pub type AnswerBook { by_wording: Map<List<Text>, Answers> }
+// Keeps the correct choices of the draws so far, by their wording.
+pub type ClashFinder { by_wording: Map<List<Text>, WordingGroup> }
 
-pub fn AnswerBook.new() -> AnswerBook { AnswerBook { by_wording: Map() } }
+pub fn ClashFinder.new() -> ClashFinder { ClashFinder { by_wording: Map() } }
 
-pub spec fn AnswerBook.has(self, made: Variant) -> Bool {
+pub spec fn ClashFinder.has(self, made: Variant) -> Bool {
   @by_wording.get(printed(made.prompt)) is some(known)
     and made.answer() is some(correct)
-    and known.all.has(answer_of(correct))
+    and known.all.has(as_correct(correct))
 }
 
-pub proof fn book_is_settled(book: AnswerBook, versions: [Variant]) {
-  require every made in versions { book.has(made) }
+pub proof fn added_are_settled(finder: ClashFinder, versions: [Variant]) {
+  require every made in versions { finder.has(made) }
   claim is_settled(versions)
 }
 
-// If the draw contradicts an earlier one, this returns their two answers and doesn't add it.
-pub fn AnswerBook.add(edit self, made: Variant) -> (Text, Text)? {
+// If the draw contradicts an earlier one, this returns the clash and doesn't add the draw.
+pub fn ClashFinder.add(edit self, made: Variant) -> Clash? {
   claim if result is none { @has(made) }
   claim every earlier: Variant {
     if (old self).has(earlier) { @has(earlier) }
   }
 
-  answer = answer_of(made.choices[made.correct()])
-  @by_wording.get_or_insert(printed(made.prompt), Answers { first: answer }).add(answer)
+  correct = as_correct(made.choices[made.correct()])
+  @by_wording.get_or_insert(printed(made.prompt), WordingGroup { first: correct }).add(correct)
 }
 
-fn Answers.add(edit self, answer: Answer) -> (Text, Text)? {
-  claim if result is none { @all.has(answer) }
+fn WordingGroup.add(edit self, correct: CorrectChoice) -> Clash? {
+  claim if result is none { @all.has(correct) }
   claim every earlier in old @all { @all.has(earlier) }
 
-  // One wording can have a great many answers, so they're only gone through if they share no way.
-  @shared_ways = @shared_ways.filter(way => are_alike(way, @first, answer))
+  // One wording can have a great many choices, so they're only gone through if they share no way.
+  @shared_ways = @shared_ways.filter(way => are_alike(way, @first, correct))
   if @shared_ways.is_empty() {
     for earlier in @all {
-      if differ(earlier, answer) { return (earlier.text, answer.text) }
+      if differ(earlier, correct) { return Clash { earlier: earlier.text, later: correct.text } }
     }
   }
 
   prove every way in @shared_ways {
-    are_alike(way, @first, answer) and every earlier in @all { are_alike(way, @first, earlier) }
+    are_alike(way, @first, correct) and every earlier in @all { are_alike(way, @first, earlier) }
   }
 
-  prove every earlier in @all { not differ(earlier, answer) and not differ(answer, earlier) } by {
-    if @shared_ways.first() is some(way) { alike_through(way, @first, earlier, answer) }
+  prove every earlier in @all {
+    not differ(earlier, correct) and not differ(correct, earlier)
+  } by {
+    if @shared_ways.first() is some(way) { alike_through(way, @first, earlier, correct) }
   }
 
-  @all.add(answer)
+  @all.add(correct)
   none
 }
 
-proof fn alike_through(way: Way, first: Answer, a: Answer, b: Answer) {
+proof fn alike_through(way: Way, first: CorrectChoice, a: CorrectChoice, b: CorrectChoice) {
   require are_alike(way, first, a), are_alike(way, first, b)
   claim not differ(a, b) and not differ(b, a)
 }

@@ -1,5 +1,5 @@
 // An exam, and the drawing of all its questions.
-import ./ambiguity { is_settled }
+import ./ambiguity { Clash, is_settled }
 import ./question { ChoiceCount, Question }
 import ./search { Tally, Versions, is_exhausted, is_version }
 
@@ -21,10 +21,7 @@ pub data Exam {
 // A question, and the line of the file that has its heading.
 pub data Entry { line: Int, question: Question }
 
-pub type Outcome =
-  | drawn(Versions)
-  | impossible(Tally)
-  | ambiguous(Text, Text)  // The correct answers of two draws that are worded alike.
+pub type Outcome = drawn(Versions) | impossible(Tally) | ambiguous(Clash)
 
 // Whether the versions keep every rule, and are what the search gives for this question by itself.
 pub spec fn are_versions(drawn: Versions, asked: Question, seed: Str, count: VersionCount) -> Bool {
@@ -44,7 +41,7 @@ pub spec fn is_outcome(outcome: Outcome, asked: Question, seed: Str, count: Vers
     } else {
       tally.tried >= search.default_patience
     }
-    :ambiguous(_, _) => not asked.choices_decide
+    :ambiguous(_) => not asked.choices_decide
   }
 }
 
@@ -80,9 +77,7 @@ fn draw_one(asked: Question, seed: Str, count: VersionCount) -> Outcome {
     return :impossible(failure.tally)
   }
 
-  if not asked.choices_decide and drawn.tally.ambiguity is some((first, second)) {
-    return :ambiguous(first, second)
-  }
+  if not asked.choices_decide and drawn.tally.clash is some(clash) { return :ambiguous(clash) }
 
   :drawn(drawn)
 }

@@ -140,7 +140,7 @@ pub const three_questions = `
   `
 
 // With `-n 2`, its codes are 08F9E3 and F84BFF. Two of its mistakes agree on 5 by 20 and 6 by 12.
-pub const clash = `
+pub const agreeing_mistakes = `
   title Clash
   question area
     draw w from 5 to 6

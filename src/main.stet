@@ -86,10 +86,9 @@ fn draw_questions(file: cli.File, loaded: Exam) -> List<Versions> {
     match take outcome {
       :impossible(tally) =>
         problems.push(at_line(file, entry.line, advice.no_fair_draw(entry, tally)))
-      :ambiguous(first, second) =>
-        problems.push(at_line(file, entry.line, advice.ambiguous(entry, first, second)))
+      :ambiguous(clash) => problems.push(at_line(file, entry.line, advice.ambiguous(entry, clash)))
       :drawn(drawn) => {
-        for warning in advice.warnings(entry, drawn) {
+        if advice.warning(entry, drawn) is some(warning) {
           io.print_error(at_line(file, entry.line, "warning: {warning}"))
         }
 

@@ -3,7 +3,7 @@ part proofs/search
 
 import random
 import sha256
-import ./ambiguity { AnswerBook, is_settled }
+import ./ambiguity { Clash, ClashFinder, is_settled }
 import ./deck { Deck, deck_size, is_card, is_draw }
 import ./formula { Value, same_values }
 import ./question { Question }
@@ -19,7 +19,7 @@ pub data Tally {
   repeated: Int = 0,  // Fair, but with the same wording and answer as an earlier draw.
   unfair: Map<Unfair, Int> = Map(),
   has_tried_all: Bool = false,
-  ambiguity: (Text, Text)? = none,  // The correct answers of two draws that are worded alike.
+  clash: Clash? = none,  // The first that was found.
 }
 
 pub fn Tally.fair(self) -> Int { @tried - @repeated - @unfair.values().sum() }
@@ -33,7 +33,7 @@ type Search {
   cards: Deck,
   tally: Tally = Tally {},
   seen: Set<Gist> = Set(),
-  answers: AnswerBook = AnswerBook(),
+  finder: ClashFinder = ClashFinder(),
 }
 
 // Whether the version keeps every rule, with values that the question's `draw` lines allow.
@@ -101,12 +101,12 @@ fn Search.try_next(edit self, asked: Question) -> Variant? {
     @seen.keys() == (old @seen).keys()
   }
 
-  claim if @tally.ambiguity is none {
-    old @tally.ambiguity is none and if result is some(found) { @answers.has(found) }
+  claim if @tally.clash is none {
+    old @tally.clash is none and if result is some(found) { @finder.has(found) }
   }
 
   claim every earlier: Variant {
-    if (old @answers).has(earlier) { @answers.has(earlier) }
+    if (old @finder).has(earlier) { @finder.has(earlier) }
   }
 
   drawn = @cards.deal() else panic("the caller checked that draws are left")
@@ -119,7 +119,7 @@ fn Search.try_next(edit self, asked: Question) -> Variant? {
   }
 
   correct = found.choices[found.correct()]
-  if @tally.ambiguity is none { @tally.ambiguity = @answers.add(found) }
+  if @tally.clash is none { @tally.clash = @finder.add(found) }
   proof knowing_more(asked, @seen.keys(), found.gist())
   is_new = @seen.add((found.prompt, correct.printed_worth()))
   proof known_adds_nothing(asked, found, @seen.keys())
@@ -167,7 +167,7 @@ pub fn versions(
     }
   }
 
-  claim if succeeds and result.tally.ambiguity is none { is_settled(result.variants) }
+  claim if succeeds and result.tally.clash is none { is_settled(result.variants) }
   claim if succeeds {
     if result.tally.has_tried_all {
       result.tally.tried == deck_size(asked.pools)
@@ -181,8 +181,8 @@ pub fn versions(
     invariant hunt.is_of(asked) and misses <= hunt.tally.tried and fair.size <= count
     invariant every made in fair { is_version(made, asked) }
     invariant hunt.seen.keys() == fair.map(made => made.gist())
-    invariant if hunt.tally.ambiguity is none {
-      every made in fair { hunt.answers.has(made) }
+    invariant if hunt.tally.clash is none {
+      every made in fair { hunt.finder.has(made) }
     }
 
     if hunt.try_next(asked) is some(found) {
@@ -195,8 +195,8 @@ pub fn versions(
 
   if fair.is_empty() { fail NoFairDraw { tally: hunt.tally } }
 
-  prove if hunt.tally.ambiguity is none { is_settled(fair) } by {
-    ambiguity.book_is_settled(hunt.answers, fair)
+  prove if hunt.tally.clash is none { is_settled(fair) } by {
+    ambiguity.added_are_settled(hunt.finder, fair)
   }
 
   if fair.size == count { hunt.survey(asked, survey_size) }
@@ -220,7 +220,7 @@ pub fn versions(
 fn Search.survey(edit self, asked: Question, size: Int) {
   proved require @is_of(asked)
   claim @is_of(asked) and (@tally.has_tried_all or @tally.tried >= size)
-  claim if @tally.ambiguity is none { old @tally.ambiguity is none }
+  claim if @tally.clash is none { old @tally.clash is none }
 
   while @tally.tried < size and not @tally.has_tried_all { _ = @try_next(asked) }
 }

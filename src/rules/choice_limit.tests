@@ -2,7 +2,7 @@
 // to a wrong choice.
 import server/scenarios { CommandResult, run_command }
 import ../command_helpers { every_command, run_on, with_exam }
-import ../helpers { clash, limited_question, texts }
+import ../helpers { agreeing_mistakes, limited_question, texts }
 import ../solution { Flaw, Run, Unfair }
 import ../variant { Variant }
 
@@ -590,7 +590,7 @@ test "`check` counts the draws that a left-out mistake costs" with scenarios {
       2  the left-out mistake `halved` gives the same value as the mistake `perimeter`
 
     """
-  with_exam(clash, () => {
+  with_exam(agreeing_mistakes, () => {
     expect run_command("check in --choices 3") == CommandResult { stdout }
   })
 }

@@ -1,7 +1,7 @@
 // What `exam mark` prints, and its exit codes. marking.tests has the rules for a single row.
 import server/scenarios { CommandResult, run_command, start_command }
 import ../command_helpers { every_command, run_on, with_exam, with_files }
-import ../helpers { clash, sample, three_questions }
+import ../helpers { agreeing_mistakes, sample, three_questions }
 
 const class = """
   name,version,code,1,2,3
@@ -137,7 +137,7 @@ test "a tab is a space, a version can begin with 0, and case tells two names apa
     bo,2,0,
 
     """
-  with_files([("in", clash), ("a.csv", rows)], () => {
+  with_files([("in", agreeing_mistakes), ("a.csv", rows)], () => {
     expect run_command("mark in a.csv -n 2 --csv") == CommandResult { stdout }
   })
 }
@@ -197,7 +197,7 @@ test "a name with a control character is reported below a row with broken quotin
     a.csv:3: the name has the control character U+001B
 
     """
-  with_files([("in", clash), ("a.csv", rows)], () => {
+  with_files([("in", agreeing_mistakes), ("a.csv", rows)], () => {
     expect run_command("mark in a.csv -n 2") == CommandResult { exit_code: 1, stderr }
   })
 }
