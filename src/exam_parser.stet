@@ -1,5 +1,6 @@
 // Reads an exam file: a few settings, and then the questions, each of which is read by itself.
 import unicode
+import ./characters { first_unprintable, with_plain_spaces }
 import ./exam { Entry, Exam, VersionCount, max_versions }
 import ./question_parser
 import ./source_lines { Line, keyword_of, split_lines }
@@ -7,11 +8,15 @@ import ./source_lines { Line, keyword_of, split_lines }
 pub data BadFile { line: Int, message: Text }
 
 pub fn parse(text: Str) -> Exam fails BadFile {
-  plain = normalized(text)
+  // Editors differ over a byte-order mark, and over how they encode an accent.
+  plain = with_plain_spaces(unicode.nfc(text.trim_prefix("\u{feff}")))
   lines = plain.lines()
   var headings = List<Size>()
   for at, line in lines {
-    check_printable(line, at + 1)
+    if first_unprintable(line) is some(code) {
+      fail BadFile { line: at + 1, message: "the control character {code} can't be printed" }
+    }
+
     if keyword_of(line) == "question" { headings.push(at) }
   }
 
@@ -33,23 +38,6 @@ pub fn parse(text: Str) -> Exam fails BadFile {
   }
 
   parsed
-}
-
-// Editors differ in these ways, and word processors slip in no-break spaces, which nobody can see.
-fn normalized(text: Str) -> Text {
-  unicode.nfc(text.trim_prefix("\u{feff}")).replace("\t", " ").replace("\u{a0}", " ")
-}
-
-// Such a character could hide, move or overwrite part of a choice.
-fn check_printable(text: Str, line: Int) {
-  for char in text.chars {
-    if char.is_unsafe_to_print() {
-      fail BadFile {
-        line,
-        message: "the control character U+{Int(char).hex(4).upper_ascii()} can't be printed",
-      }
-    }
-  }
 }
 
 fn parse_entry(lines: [Str], line: Int) -> Entry {

@@ -1,5 +1,6 @@
 // Marks each student's row against her own paper, or says which rows are bad.
 import unicode
+import ./characters { first_unprintable }
 import ./paper { Paper, letter, letters }
 import ./problems { Problem, problem }
 import ./sheet { BadRow, Row, Sheet }
@@ -134,10 +135,8 @@ fn check_code(written: Str, printed: Str, version: Size) {
 fn check_name(name: Str) {
   if name.is_empty() { fail problem("the name is empty") }
   if name.contains("\n") { fail problem("the name has a line break") }
-  for char in name.chars {
-    if char.is_unsafe_to_print() {
-      fail problem("the name has the control character U+{Int(char).hex(4).upper_ascii()}")
-    }
+  if first_unprintable(name) is some(code) {
+    fail problem("the name has the control character {code}")
   }
 }
 

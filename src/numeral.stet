@@ -1,5 +1,6 @@
 // Reads the number that a piece of text spells, as a student would.
 import unicode
+import ./characters { is_superscript }
 import ./looks { look }
 import ./number { Number }
 
@@ -30,20 +31,19 @@ fn stands_alone(before: Str, after: Str) -> Bool {
       or unicode.category(char) == :currency_symbol
   })
 
-  binds = after.trim().char_list().first().map(char => char is '^' | '!' or is_raised(char))
+  binds = after.trim().char_list().first().map(char => char is '^' | '!' or is_superscript(char))
   (opens else true) and not (binds else false)
 }
 
 fn is_figure(char: Char) -> Bool { unicode.is_digit(char) or is_fraction(char) }
 fn is_fraction(char: Char) -> Bool { char is '¼'..='¾' | '⅐'..='⅞' }
 fn is_bar(char: Char) -> Bool { char is '/' | '\u{2044}' | '\u{2215}' }
-fn is_raised(char: Char) -> Bool { char is '¹' | '²' | '³' | '⁰'..='ⁿ' }
 
 // Writes "1¹/₂" as "1 1/2".
 fn with_fraction_lowered(text: Str) -> Text {
   slashed = text.replace("\u{2044}", "/")
   (left, some(right)) = slashed.cut('/') else return text
-  (head, top) = unicode.split_suffix_where(left, is_raised)
+  (head, top) = unicode.split_suffix_where(left, is_superscript)
   (bottom, tail) = unicode.split_prefix_where(right, char => char is '₀'..='₉')
   if top.is_empty() or bottom.is_empty() { return text }
   "{head} {unicode.nfkc(top)}/{unicode.nfkc(bottom)}{tail}"

@@ -1,5 +1,6 @@
 // Reads the CSV file of students' answers into rows. What the cells mean is left to the marking.
 import csv
+import ./characters { with_plain_spaces }
 
 // A row, and the line of the file where it begins.
 pub data Row { line: Int, cells: List<Text> }
@@ -15,7 +16,7 @@ pub fn parse(text: Str) -> Sheet {
   })
 
   var parsed = Sheet {}
-  plain = text.replace("\t", " ").replace("\u{a0}", " ")
+  plain = with_plain_spaces(text)
   for line in plain.split('\n') { parsed.add(input.add_line(line + "\n"), input) }
   parsed.add(input.end(), input)
 

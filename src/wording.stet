@@ -1,4 +1,5 @@
 // Text with formulas in braces, as in "Solve {a}x {b with sign} = {c}."
+import ./characters { is_power_mark }
 import ./formula { Part, Value, max_digits }
 import ./number { Number }
 import ./problems { problem }
@@ -137,9 +138,7 @@ fn begins_with_power(pieces: [Piece], values: [Value]) -> Bool {
       :blank(blank) => blank.show(blank.formula.expr.evaluate(values), blank.sign).decode_char(0)
     }
 
-    if next is some((char, _)) {
-      return char is '^' | '⁰' | '¹' | '²' | '³' | '⁴'..='⁹' | '⁺' | '⁻'
-    }
+    if next is some((char, _)) { return is_power_mark(char) }
   }
 
   false
