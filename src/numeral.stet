@@ -7,6 +7,7 @@ import ./number { Number }
 // Returns the same text for "0.5 m" as for "1/2 m", and for "50%" as for "½". Text that doesn't
 // have just one number, standing by itself, is returned as it is.
 pub fn with_plain_number(text: Str) -> Text {
+  // In "x = -1.5 m", `lead` is "x=", `start` is "-", `figures` is "1.5" and `after` is " m".
   lowered = with_fraction_lowered(text)
   (before, rest) = unicode.split_prefix_where(lowered, char => not is_figure(char))
   (figures, after) = unicode.split_suffix_where(rest, char => not is_figure(char))
@@ -21,18 +22,25 @@ pub fn with_plain_number(text: Str) -> Text {
 
 const percent = Number.parse("0.01") else panic("it's a number")
 
+// The 2/2 in "√2/2", "x^2/2" or "2/2³" isn't a number of its own.
+fn stands_alone(before: Str, after: Str) -> Bool {
+  can_precede_number(before) and not changes_number(after)
+}
+
 // The look of ≠ is = and then this, and likewise for ≮ and any other sign that's struck through.
 const stroke = "\u{338}"
 
-// The 2/2 in "√2/2", "x^2/2" or "2/2³" isn't a number of its own.
-fn stands_alone(before: Str, after: Str) -> Bool {
-  opens = before.trim_suffix(stroke).char_list().last().map(char => {
-    char is '=' | '<' | '>' | '≤' | '≥' | '≦' | '≧' | '≈' | '±'
-      or unicode.category(char) == :currency_symbol
-  })
+// Whether the look of some text is empty, or ends in a sign that leaves the next number as it is.
+fn can_precede_number(before: Str) -> Bool {
+  last = before.trim_suffix(stroke).char_list().last() else return true
+  last is '=' | '<' | '>' | '≤' | '≥' | '≦' | '≧' | '≈' | '±'
+    or unicode.category(last) == :currency_symbol
+}
 
-  binds = after.trim().char_list().first().map(char => char is '^' | '!' or is_superscript(char))
-  (opens else true) and not (binds else false)
+// Whether the text makes a power or a factorial of the number before it.
+fn changes_number(after: Str) -> Bool {
+  first = after.trim().char_list().first() else return false
+  first is '^' | '!' or is_superscript(first)
 }
 
 fn is_figure(char: Char) -> Bool { unicode.is_digit(char) or is_fraction(char) }
@@ -64,20 +72,35 @@ fn without_commas(text: Str) -> Text? {
 
 const digits = ascii_set("0123456789")
 
-// In "1 1/2" the space matters, though it makes no difference to the look.
+// Adds up a whole number and a fraction, or returns none if the text is anything else.
 fn mixed_number(text: Str) -> Number? {
+  (whole_text, fraction_text) = try split_mixed(text)
+  whole = try Number.parse(whole_text)
+  fraction = try Number.parse(fraction_text)
+  if not whole.is_whole() or fraction.is_negative() { return none }
+
+  // A minus covers both parts. It's read from the text, since the whole of "-0 1/2" has no sign.
+  if whole_text.starts_with("-") { whole.minus(fraction) } else { whole.plus(fraction) }
+}
+
+// Splits "1 000 3 / 4" into "1000" and "3/4", at the last space before the numerator. This has to
+// be done before the look is taken, since that drops the space.
+fn split_mixed(text: Str) -> (Text, Text)? {
+  plain = with_fractions_spelled(text)
+  (before_bar, from_bar) = unicode.split_prefix_where(plain, char => not is_bar(char))
+  if from_bar.is_empty() { return none }
+  (whole, some(numerator)) = before_bar.trim().cut_last(' ') else return none
+  (look(whole), look(numerator + from_bar))
+}
+
+// Writes "1½" as 1, a space, 1, a bar and 2. Without the added space, NFKC would make it 11 over 2.
+// NFKC also turns a thin space into a plain one.
+fn with_fractions_spelled(text: Str) -> Text {
   var spaced = ""
   for char in text.chars {
     if is_fraction(char) { spaced.push(' ') }
     spaced.push_char(char)
   }
 
-  plain = unicode.nfkc(spaced)
-  (above, below) = unicode.split_prefix_where(plain, char => not is_bar(char))
-  (before, top) = above.trim().cut_last(' ')
-  (whole_text, part_text) = (look(before), look("{try top}{below}"))
-  whole = try Number.parse(whole_text)
-  part = try Number.parse(part_text)
-  if not whole.is_whole() or below.is_empty() or part.is_negative() { return none }
-  if whole_text.starts_with("-") { whole.minus(part) } else { whole.plus(part) }
+  unicode.nfkc(spaced)
 }
