@@ -1,133 +1,154 @@
 # exam
 
-Makes several versions of a multiple-choice test. You write each question once, with ranges for its
-numbers, conditions on them, and a worked solution in which some steps have a mistaken alternative.
-`exam` draws numbers, and works the solution correctly and then once for each mistake. It prints the
-papers, and a key that says what each wrong choice reveals. Afterward it marks the students' answers,
-and counts their mistakes.
+`exam` is a command for teachers who need several equally fair versions of a multiple-choice test. You
+write each question once, with ranges for its numbers and a worked solution that names the mistakes
+students make. `exam` draws numbers for each version, and works the solution correctly and then once
+for each mistake, so every wrong choice means something. It prints the papers and their keys.
+Afterward it marks the students' answers, and tells you which mistakes they made.
 
-## Running it
+## An example
 
-Build it with `stet build -o exam`, and then:
+Build the program with `stet build -o exam`. The commands below run as shown from this folder.
 
-    ./exam print examples/algebra.exam                  # the papers, and then their keys
-    ./exam papers examples/algebra.exam > papers.txt
-    ./exam key examples/algebra.exam > key.txt
-    ./exam check examples/algebra.exam                  # how many draws are fair, and why others aren't
-    ./exam print examples/algebra.exam --versions 6 --seed retake
-    ./exam print examples/algebra.exam --choices 3      # for an answer sheet with three bubbles
-    ./exam mark examples/algebra.exam answers.csv       # each student's score, and what to teach again
+**1. Write a question.** This is [examples/quiz.exam](examples/quiz.exam). It draws three numbers, and
+solves the equation in two steps. Under each step is what a student might do in its place.
 
-The output is plain text, with a form feed between papers. The same file and options always give the
-same output. A paper and its key carry the same code: if the codes differ, the key is for another
-paper. The exit code is 1 for a problem in the exam or the answers, 2 for a bad command line or a file
-that can't be read, and 3 if output was lost.
+```
+title Quiz
+versions 2
 
-## A question
+question equation
+  draw a from 2 to 9
+  draw b from 1 to 20
+  draw c from 1 to 40
+  ask Solve {a}x + {b} = {c}.
 
-    question equation
-      draw a from 2 to 9
-      draw b from 1 to 20
-      draw c from 1 to 40
-      ask Solve {a}x + {b} = {c}.
+  step moved = c - b
+    mistake kept-sign = c + b
+      reveals Moved {b} across without flipping its sign.
+  step x = moved / a
+    mistake multiplied = moved * a
+      reveals Multiplied by {a}, and didn't divide.
 
-      step moved = c - b
-        mistake kept-sign = c + b
-          reveals Moved {b} across without flipping its sign.
-      step x = moved / a
-        mistake multiplied = moved * a
-          reveals Multiplied by {a}, and didn't divide.
+  require whole(x) in every choice
+  answer x = {x}
+```
 
-      require whole(x) in every choice
-      answer x = {x}
+**2. Print the papers.**
 
-Its key for version 1 has:
+    ./exam papers examples/quiz.exam
 
-    1. Solve 4x + 20 = 32.
+This prints two versions as plain text, with a form feed between them. Here is the first:
 
-       A) x = 13  [mistake: kept-sign]
-          Moved 20 across without flipping its sign.
-            moved = c + b = 32 + 20 = 52  (should be c - b)
-            x = moved / a = 52 / 4 = 13
-       B) x = 48  [mistake: multiplied]
-          Multiplied by 4, and didn't divide.
-            x = moved * a = 12 * 4 = 48  (should be moved / a)
-       C) x = 3  [correct]
-            moved = c - b = 32 - 20 = 12
-            x = moved / a = 12 / 4 = 3
+```
+Quiz
+Version 1 (code 5FA09E)
 
-A draw is *fair* if it meets the conditions, every formula has a value, the question shows no
-rounded number, and no two choices are equal in value or look the same. Other draws are passed over.
-If a question has no fair draw, nothing is printed, and `exam` counts the reasons.
+Name: ________________________________________
 
-The exam is also refused if two fair draws of a question have the same wording and different correct
-answers. "Give a number whose square is 9" would mark 3 wrong beside -3. All five commands look for
-this among a question's first 10,000 draws, or more if the versions needed more. So it can be missed
-if it's rare, or if the ranges are so large that a wording seldom comes up twice. If the student is
-meant to need the choices, add `choices decide` to the question. It's then up to your conditions to
-keep the wrong choices wrong.
+1. Solve 4x + 20 = 32.
 
-**Work out what a question shows from the drawn values.** A student reads those numbers off the paper,
-so her mistake mustn't change them. The file is refused, at the `ask` line, if anything that it shows is
-worked out, however indirectly, from a step that has a mistake under it. `--choices` makes no
-difference. You can show such a step itself, in any format, as a hint that a student can ignore, unless
-it's worked out from another such step. A number that you work out twice, once for the wording and once
-from a step, can't be noticed: the solution has to use the one that's shown.
+   A) x = 13
+   B) x = 48
+   C) x = 3
+```
 
-## Fitting an answer sheet
+**3. Print the keys.**
 
-All five commands take `--choices N`, where N is from 2 to 26. Each question then offers its correct
-choice and its first N - 1 mistakes, in the order that it first names them, and the rest are left out.
-A name that's under several steps is one mistake. A question with N choices or fewer is unchanged.
-The key, `check` and `mark` describe the choices that are offered.
+    ./exam key examples/quiz.exam
 
-A left-out mistake needn't meet `require … in every choice`, or even have a value. But its lines are
-still read, and one that's wrong is refused. The numbers, letters and codes are those that you'd get
-by deleting its lines, with one exception: **a draw is passed over if a left-out mistake gives one of
-the wrong choices.** A student who made it would pick that choice, and be blamed for another mistake.
-`check` counts those draws.
+Each key has the same code as its paper, and explains every choice. Here is the first:
 
-## Marking
+```
+Quiz
+Key to version 1 (code 5FA09E)
 
-`exam mark FILE ANSWERS` needs the same `--versions`, `--seed` and `--choices` that you printed with.
-So if some students had fewer choices, mark them from a file of their own. ANSWERS is CSV in UTF-8, as
-a spreadsheet saves it. Each row has a student's name, her version, her paper's code and then a cell
-for each question:
+Answers: 1-C
 
-    name,version,code,1,2,3
-    "Lee, Ann",1,4B6639,B,c,-
-    Bo,1,4B6639,A,,D
+1. Solve 4x + 20 = 32.
 
-- The heading is optional, and is known by `version` in its second cell. Empty rows are skipped.
-- Spaces at the ends of a cell don't matter, and nor does the case of codes and letters.
-- An empty answer or `-` is unanswered. A correct answer scores 1, and any other 0.
-- Every row needs its code. Take it from that student's paper, since another printing's version 1 can
-  have another key.
+   A) x = 13  [mistake: kept-sign]
+      Moved 20 across without flipping its sign.
+        moved = c + b = 32 + 20 = 52  (should be c - b)
+        x = moved / a = 52 / 4 = 13
+   B) x = 48  [mistake: multiplied]
+      Multiplied by 4, and didn't divide.
+        x = moved * a = 12 * 4 = 48  (should be moved / a)
+   C) x = 3  [correct]
+        moved = c - b = 32 - 20 = 12
+        x = moved / a = 12 / 4 = 3
+```
 
-**Format the code column as text before you type in it.** A spreadsheet can take a code like 135E69
-for a number and save it as 1.35E+71, or drop the zeros from 004512. Such a row is refused.
+**4. Mark the answers.** Give each student a row with her name, her version, the code on her paper and
+her letter for each question. This is [examples/answers.csv](examples/answers.csv):
 
-Nothing is marked if any row is bad, and each bad row is reported with its line. A row is bad if it
-has the wrong number of cells, a name that's empty, repeated or has a line break or a control
-character, a version that these options don't print, a code that's empty or wrong, or an
-answer that isn't one of its question's letters. So is one with broken quoting, and a file needs at
-least one student. A code covers only what the paper's questions show, so after an edit to a `reveals`
-or to a mistake's name, the marks follow the new key.
+```
+name,version,code,1
+Ann,1,5FA09E,C
+Bo,2,D86DA5,A
+Cy,1,5FA09E,A
+```
 
-The report has three parts:
+Then run:
 
-| Part | A line of it | Under that line |
-|-|-|-|
-| Students | `Bo (version 1): 1/3` | Each answer that didn't score, with what it reveals on her own paper |
-| Questions | `1. equation: 4 correct, 1 unanswered` | How often each mistake that it offered was made |
-| Mistakes | `kept-sign: 3 of 7` | Who made it, and how often |
+    ./exam mark examples/quiz.exam examples/answers.csv
 
-In the last part, a name that's in several questions is one mistake. `3 of 7` means that it was chosen
-3 times, among the 7 letters given for questions that offered it. Mistakes that nobody made are left
-out there. The largest counts come first, and ties are in the order of the exam or of the rows.
+The report has each student's score, and shows what to teach again:
 
-With `--csv`, it prints only a table for a gradebook. Each row has a student's name, version and
-score, and then `correct`, `mistake: NAME` or nothing for each question.
+```
+Quiz
+
+Students
+
+Ann (version 1): 1/1
+Bo (version 2): 0/1
+  1-A kept-sign: Moved 3 across without flipping its sign.
+Cy (version 1): 0/1
+  1-A kept-sign: Moved 20 across without flipping its sign.
+
+Questions
+
+1. equation: 1 correct, 0 unanswered
+  kept-sign: 2
+  multiplied: 0
+
+Mistakes
+
+kept-sign: 2 of 3
+  Bo: 1
+  Cy: 1
+```
+
+[examples/algebra.exam](examples/algebra.exam) has five more questions to start from.
+
+## How far you can trust it
+
+It's proved that every question has exactly one correct choice, that each wrong choice is where its
+named mistake leads, that the key matches the paper, and that each letter is marked by the student's
+own version. Reading your files, evaluating formulas, deciding which choices are alike and laying out
+the report are only tested. Nothing can check that your solution is right, so work one paper yourself.
+[What's proved, and what's only tested](#whats-proved-and-whats-only-tested) has the details.
+
+## Commands
+
+| Command | What it prints |
+|-|-|
+| `exam papers FILE` | The papers. |
+| `exam key FILE` | The keys. |
+| `exam print FILE` | The papers, and then their keys. |
+| `exam check FILE` | How many of each question's draws are fair, and why the others aren't. |
+| `exam mark FILE ANSWERS` | Each student's score, and the mistakes that were made. |
+
+| Option | What it does |
+|-|-|
+| `--versions N` or `-n N` | Makes N versions. Asking for more doesn't change the earlier ones. |
+| `--seed TEXT` | Draws other numbers, as for a retake. |
+| `--choices N` | Gives each question at most N choices, to fit an answer sheet. |
+| `--csv` | Makes `mark` print only a table for a gradebook. |
+
+The same file and options always give the same output. If a paper and a key have different codes, the
+key is for another paper. The exit code is 1 for a problem in the exam or the answers, 2 for a bad
+command line or a file that can't be read, and 3 if output was lost.
 
 ## The language
 
@@ -157,7 +178,7 @@ In a question:
 | `ask TEXT` | A line of the question. Repeat it for more. |
 | `step x = c / a` | A step of the solution. |
 | `mistake NAME = c * a` | What a student might do in place of the step above. The later steps carry on from her value. If one mistake changes several steps, put its name under each. |
-| `reveals TEXT` | Explains the mistake above, in the key. |
+| `reveals TEXT` | Explains the mistake above, in the key. Its braces get the values of the student who made it. |
 | `require a < b` | A condition on the drawn values or the correct solution. |
 | `require x > 0 in every choice` | A condition that each mistaken solution has to meet too. |
 | `answer TEXT` | How every choice is printed. |
@@ -195,8 +216,78 @@ An `answer` is printed as you write it. **A power after an answer's braces needs
 `compare`,** as in `answer {x in brackets}²` with `compare x^2`. Without the first, (-2)² is printed
 as -2², and without the second it can stand beside 2².
 
-[examples/algebra.exam](examples/algebra.exam) has five questions to start from, and
 [NOTES.md](NOTES.md) has the finer rules.
+
+## Fair draws, and exams that are refused
+
+A draw is *fair* if it meets the conditions, every formula has a value, the question shows no
+rounded number, and no two choices are equal in value or look the same. Other draws are passed over.
+If a question has no fair draw, nothing is printed, and `exam` counts the reasons. To show a rounded
+number on purpose, write `round(x, N)` in place of `x to N places`.
+
+The exam is also refused if two fair draws of a question have the same wording and different correct
+answers. "Give a number whose square is 9" would mark 3 wrong beside -3. All five commands look for
+this among a question's first 10,000 draws, or more if the versions needed more. So it can be missed
+if it's rare, or if the ranges are so large that a wording seldom comes up twice. If the student is
+meant to need the choices, add `choices decide` to the question. It's then up to your conditions to
+keep the wrong choices wrong.
+
+**Work out what a question shows from the drawn values.** A student reads those numbers off the paper,
+so her mistake mustn't change them. The file is refused, at the `ask` line, if anything that it shows is
+worked out, however indirectly, from a step that has a mistake under it. `--choices` makes no
+difference. You can show such a step itself, in any format, as a hint that a student can ignore, unless
+it's worked out from another such step. A number that you work out twice, once for the wording and once
+from a step, can't be noticed: the solution has to use the one that's shown.
+
+## Fitting an answer sheet
+
+All five commands take `--choices N`, where N is from 2 to 26. Each question then offers its correct
+choice and its first N - 1 mistakes, in the order that it first names them, and the rest are left out.
+A name that's under several steps is one mistake. A question with N choices or fewer is unchanged.
+The key, `check` and `mark` describe the choices that are offered.
+
+A left-out mistake needn't meet `require … in every choice`, or even have a value. But its lines are
+still read, and one that's wrong is refused. The numbers, letters and codes are those that you'd get
+by deleting its lines, with one exception: **a draw is passed over if a left-out mistake gives one of
+the wrong choices.** A student who made it would pick that choice, and be blamed for another mistake.
+`check` counts those draws.
+
+## Marking
+
+`exam mark FILE ANSWERS` needs the same `--versions`, `--seed` and `--choices` that you printed with.
+So if some students had fewer choices, mark them from a file of their own. ANSWERS is CSV in UTF-8, as
+a spreadsheet saves it, with the columns of the example above.
+
+- The heading is optional, and is known by `version` in its second cell. Empty rows are skipped.
+- Spaces at the ends of a cell don't matter, and nor does the case of codes and letters.
+- An empty answer or `-` is unanswered. A correct answer scores 1, and any other 0.
+- Every row needs its code. Take it from that student's paper, since another printing's version 1 can
+  have another key.
+
+**Format the code column as text before you type in it.** A spreadsheet can take a code like 135E69
+for a number and save it as 1.35E+71, or drop the zeros from 004512. Such a row is refused.
+
+Nothing is marked if any row is bad, and each bad row is reported with its line. A row is bad if it
+has the wrong number of cells, a name that's empty, repeated or has a line break or a control
+character, a version that these options don't print, a code that's empty or wrong, or an
+answer that isn't one of its question's letters. So is one with broken quoting, and a file needs at
+least one student. A code covers only what the paper's questions show, so after an edit to a `reveals`
+or to a mistake's name, the marks follow the new key.
+
+The report has three parts:
+
+| Part | A line of it | Under that line |
+|-|-|-|
+| Students | `Bo (version 1): 1/3` | Each answer that didn't score, with what it reveals on her own paper |
+| Questions | `1. equation: 4 correct, 1 unanswered` | How often each mistake that it offered was made |
+| Mistakes | `kept-sign: 3 of 7` | Who made it, and how often |
+
+In the last part, a name that's in several questions is one mistake. `3 of 7` means that it was chosen
+3 times, among the 7 letters given for questions that offered it. Mistakes that nobody made are left
+out there. The largest counts come first, and ties are in the order of the exam or of the rows.
+
+With `--csv`, it prints only a table for a gradebook. Each row has a student's name, version and
+score, and then `correct`, `mistake: NAME` or nothing for each question.
 
 ## What's proved, and what's only tested
 
