@@ -289,6 +289,19 @@ out there. The largest counts come first, and ties are in the order of the exam 
 With `--csv`, it prints only a table for a gradebook. Each row has a student's name, version and
 score, and then `correct`, `mistake: NAME` or nothing for each question.
 
+## Known limits
+
+- **Give each exam its own seed.** Exams with the same seed and question names can have the same answer
+  letters. `seed Retake #1` and `seed Retake #2` are the same seed, since `#` begins a comment.
+- Answers are taken in column order, whatever the heading says. "Ann Lee" with two spaces is another
+  student.
+- Some slips are read as something else. `from 0.1 to 0.9` is always 0.1, since it lacks a `by`.
+  `from 1-9` is -8, and `round(n * 0,5)` is 0.
+- A number can't have more than 10,000 digits. That can narrow a range with no warning, which `check`
+  shows. Daily interest over years meets this limit, and can be slow.
+- Two versions count as different even if only a person's name differs.
+- A question can't be named गणित, or another word with such vowel signs.
+
 ## What's proved, and what's only tested
 
 The proofs cover what happens after your files have been read. For papers and keys, they go as far as
