@@ -304,98 +304,111 @@ score, and then `correct`, `mistake: NAME` or nothing for each question.
 
 ## What's proved, and what's only tested
 
-The proofs cover what happens after your files have been read. For papers and keys, they go as far as
-the printed text. For `mark`, they stop at the marks and counts, before those are laid out. They say
-what's true of the output when a command succeeds. That a command doesn't crash, or refuse good files,
-is only tested.
+The proofs begin once your files have been read, and say what's true when a command succeeds. That a
+command doesn't crash, or refuse good files, is only tested. Each job below has what's proved of it,
+and then what's only tested.
 
-**Proved of every version of every question:**
+### Reading the exam and working out its formulas
 
-- It has exactly one correct choice, one choice for each mistake that the question offers, and no
-  others. So every version offers the same mistakes.
-- With `--choices N`, it has no more than N choices.
-- Its drawn values are ones that the `draw` lines allow: from the list, or between a range's ends and
-  a whole number of steps from its start.
-- Its wording is filled in from the same values that its correct choice was worked from, and no
-  `to N places` in that wording loses a digit. A `round` that you write there is up to you.
-- Each choice is the answer that's reached by following the steps with just its own mistake, or with
-  none. A wrong choice has that mistake's `reveals`, filled in with that student's values.
-  That she works from the numbers on the paper is only tested.
-- The correct solution meets every condition, and each wrong choice's meets those for every choice.
-- No two choices are equal in value, or look the same. The program checks this on each draw, and
-  what's proved is that a draw which fails the check is never used.
-- No left-out mistake reaches an answer that's equal in value to a wrong choice, or looks the same.
-  That's checked on each draw too. A mistake that leaves any `step` or `let` without a value counts as
-  reaching no answer. A left-out mistake can still give the correct answer.
+Adding, subtracting, multiplying, dividing and comparing two numbers are proved exact. The common
+factor that's canceled from a fraction is checked on every call.
 
-**Proved of the search:**
+The rest is only tested. **The other proofs take it on trust, so a bug here could make a paper wrong:**
 
-- A draw is passed over as unfair only if it breaks one of the rules above.
-- When it says that it tried every draw, it has missed no combination that the `draw` lines allow.
-  So if it found nothing, no draw is fair, and if it found too few, there are no more different ones.
-  It never gives up before it has tried every draw, or at least 200,000.
-- Versions differ in wording or in the value of the correct answer, unless there are too few different
-  fair draws, or the search has tried 200,000 or more.
-- Unless a question says `choices decide`, no two of its versions that are printed together have the
-  same wording and different correct answers. The program checks this as it draws, and what's proved
-  is that the check misses no pair of versions. With that line, a question is never refused for this.
-- With the same seed, number of versions and `--choices`, a question gets the same numbers and choices
-  whatever the other questions are.
-
-**Proved of what `print`, `papers` and `key` write:**
-
-- The papers come in order and then the keys, with nothing else. `papers` prints no key, and `key`
-  no paper. Version n's paper has version n of each question, in the file's order, with each choice's
-  text after its letter.
-- Its key has the same code, and the same choices under the same letters. Each is marked as correct
-  or with its own mistake's name, followed by what it reveals, and the `Answers:` line has the letter
-  of each correct choice. No two choices of a question share a letter.
-- The compiler checks that the commands use neither the clock, the system's random numbers nor the
-  environment.
-
-**Proved of `mark`, when it accepts the answers:**
-
-- There's one student for each row, in order, with that row's name and version. Each letter is taken
-  for the choice that has it on that version's paper, and is correct or a mistake as that version's
-  key says. Only an empty cell or `-` is unanswered.
-- Each student's own row has the code of the paper that she's marked by.
-- Each question's counts are those of the students' marks, and add up to the number of students. The
-  scores add up to the questions' correct answers.
-- Each mistake's name is counted once, over just the questions that offer it, from the same marks. Its
-  students' counts add up to its own.
-
-Adding, subtracting, multiplying, dividing and comparing two numbers are also proved exact. The
-common factor that's canceled from a fraction is checked on every call.
-
-**Only tested.** The proofs take the first four on trust, so a bug there could make a paper wrong.
-
-- Reading the file and the options, and that editing one question doesn't change how another is read.
-  That includes keeping indentation, and refusing a thousands comma, an `ask` that shows what a mistake
-  would change, and a `compare` line that sees past what a rounded answer shows.
+- Reading the file and the options, including indentation and each reason to refuse a line, and that
+  editing one question doesn't change how another is read.
 - Evaluating formulas, with their powers, roots and rounding, and keeping fractions in lowest terms.
 - Putting values into text, with brackets before a power.
-- Working out a choice's look and its value, both exact and as it's rounded, and whether two
-  wordings or two correct answers read alike.
-- That `--choices` leaves out just the right mistakes, and otherwise prints what deleting them would.
-- The lines of working in the key, a paper's instructions, and how its code is worked out.
-- Reading the answers' CSV, and just which rows are refused. Answers are taken in the order of their
-  columns, whatever the heading says.
-- Each student's own score, and laying out the report and the table: that each mark, count and
-  `reveals` is printed in its place, and their order.
-- The wording of errors, the warning that versions share their numbers, and what `check` prints.
-- Noticing different answers to the same wording among the draws that aren't printed, that no other
-  question is refused for this, and that the five commands refuse the same exams.
-- That draws and shuffles are even, that more versions leave the earlier ones alone, and that a new
-  build prints the same papers as an old one.
+- Working out a choice's look and its value, both exact and rounded, and whether two wordings or two
+  correct answers read alike.
 
-One test writes small exams at random, and compares their papers and keys with what a separate model
-gets by trying every draw. Another sits 150 papers of the sample from their wording alone, and marks
-them against the printed keys. A third marks random classes by hand from the printed keys, and compares
-the whole report and table. A fourth compares `--choices` on random questions with copies that have
-lines deleted. Operators and functions are compared with floats on small numbers.
+### Making a question's choices
 
-Nothing can check that your solution is right, or that a `compare` line says what the answer means.
-"Correct" means the choice that your solution reaches. If your wording leaves out a number, or fits
-another choice too, that's only noticed when two draws have the same wording and different answers.
-With large ranges it's usually missed, so work one paper yourself. "Equal in value", "look the same"
-and "different answers" go only as far as NOTES.md says.
+These are proved of every version of every question:
+
+- **One choice is correct.** There's one more for each mistake that the question offers, and no others.
+  With `--choices N`, there are no more than N.
+- **The numbers are yours.** Each is one that its `draw` line allows. The correct solution meets every
+  condition, and each wrong choice's meets those for every choice.
+- **The wording has the correct choice's values,** and no `to N places` in it loses a digit.
+- **Each choice follows your steps,** with just its own mistake or with none. A wrong choice has that
+  mistake's `reveals`, filled in with that student's values.
+- **No two choices are equal in value or look the same,** and no left-out mistake's answer is like a
+  wrong choice in either way. The program checks this on each draw, and what's proved is that a draw
+  which fails the check is never used. A left-out mistake can still give the correct answer, and it
+  counts as giving none if it leaves any `step` or `let` without a value.
+
+It's only tested that a mistaken student works from the numbers on the paper, and that `--choices`
+leaves out just the right mistakes and otherwise prints what deleting them would.
+
+### Searching for versions
+
+These are proved:
+
+- **Questions are independent.** With the same seed, number of versions and `--choices`, a question gets
+  the same numbers and choices whatever the other questions are.
+- **No fair draw is turned down.** A draw is unfair only if it breaks one of the rules above.
+- **"Every one was tried" is true.** The search has then missed nothing that the `draw` lines allow. It
+  never gives up before it has tried every draw, or at least 200,000.
+- **Versions differ** in wording or in the value of the correct answer, unless there are too few
+  different fair draws, or the search has tried 200,000 or more.
+- **One wording has one answer** among the versions that are printed together. The program checks this
+  as it draws, and what's proved is that the check misses no pair of versions. A question that says
+  `choices decide` is exempt, and is never refused for this.
+
+It's only tested that such a clash is noticed among the draws that aren't printed, that no other
+question is refused for it, and that the five commands refuse the same exams. So is that draws and
+shuffles are even, and that more versions leave the earlier ones alone.
+
+### Printing papers and keys
+
+These are proved of the text that `print`, `papers` and `key` write:
+
+- **The papers come in order and then the keys,** with nothing else. `papers` prints no key, and `key`
+  no paper. Version n's paper has version n of each question, in the file's order, with each choice's
+  text after a letter of its own.
+- **A key matches its paper.** It has the same code, and the same choices under the same letters. Each
+  is marked as correct, or with its own mistake's name and what it reveals. The `Answers:` line has the
+  letter of each correct choice.
+
+The compiler also checks that no command uses the clock, the system's random numbers or the environment.
+
+The key's lines of working, a paper's instructions and how its code is worked out are only tested. So
+are errors, warnings, what `check` prints, and that a new build prints the same papers as an old one.
+
+### Marking answers
+
+These are proved when `mark` accepts the answers, as far as the marks and counts before they're laid out:
+
+- **Each row is one student,** in order, with that row's name and version. Her own row has the code of
+  the paper that she's marked by.
+- **Each letter is marked as her version's key says.** Only an empty cell or `-` is unanswered.
+- **Every answer is counted once.** Each question's counts are those of the students' marks, and add up
+  to the number of students. The scores add up to the questions' correct answers.
+- **Each mistake's name is counted once,** from the same marks, over just the questions that offer it.
+  Its students' counts add up to its own.
+
+Reading the CSV, just which rows are refused, each student's own score, and laying out the report and
+the table are only tested.
+
+### What nothing can check
+
+"Correct" means the choice that your solution reaches, and a `compare` line is trusted to say what the
+answer means. If your wording leaves out a number, or fits another choice too, that's only noticed when
+two draws have the same wording and different answers, which is rare with large ranges. "Equal in
+value", "look the same" and "different answers" go only as far as NOTES.md says.
+
+## For programmers
+
+`stet test` runs the tests, and `stet prove` proves the claims. `.ci/run` does both in full.
+
+| Where | What it tests |
+|-|-|
+| `src/NAME.tests` | One module. Amounts in quotes are in `numeral.tests`, and wording that doesn't settle its answer is in `ambiguity.tests`. |
+| `src/rules/` | A rule or a command that spans modules, in a file that's named for it. |
+| `src/rules/*_model.tests` | Random exams and classes, against models that share no code with the program: one tries every draw, one deletes what `--choices` leaves out, and one marks from the printed keys. |
+| `src/sample.tests` | The five-question sample. It sits 150 papers from their wording alone, and marks them by the printed keys. |
+| `test/` | The built program, including on very large exams. |
+
+Tests share their questions through `src/helpers.tests`, and run commands through
+`src/command_helpers.tests`.
